@@ -1,0 +1,130 @@
+// Who holds which order, and how far they've got. These are the rules alone: the folder module
+// supplies the time and the locks.
+import json { Json }
+import unicode
+import ./plan { Plan }
+
+// Only a completed session has anywhere to keep scores. They're in the order of serving.
+pub type State = live(last_active: Moment) | abandoned | completed(scores: List<Int>)
+
+// A taster, and their latest session. Any earlier ones were abandoned.
+pub data Taster { name: Text, order: Size, attempts: Size, session: Size, state: State }
+
+pub type Study {
+  pub readonly plan: Plan,
+  pub readonly tasters: Map<Text, Taster>,  // by unicode.name_key
+  sessions_started: Size,
+}
+  claim every _, taster in @tasters { taster.order < @plan.codes.size }
+  claim every _, taster in @tasters { taster.session < @sessions_started }
+  // Nobody is forgotten, and nobody's order or codes ever change.
+  claim every method { @plan == old @plan and keeps_orders(old @tasters, @tasters) }
+
+pub Study is Json { is_saved = true }
+
+spec fn keeps_orders(was: Map<Text, Taster>, now: Map<Text, Taster>) -> Bool {
+  every key, taster in was { now.has(key) and now[key].order == taster.order }
+}
+
+// What a booth holds during a session. No two sessions have the same number.
+pub data Ticket { key: Text, session: Size, codes: List<Int>, is_returning: Bool }
+
+pub table Refusal  | message: Str {
+  already_finished | "You've already finished this tasting. Thank you."
+  at_another_booth | "That ID is in use at another booth."
+}
+
+pub fn Study.new(take plan: Plan) -> Study { Study { plan, tasters: Map(), sessions_started: 0 } }
+
+// The number of completed and live sessions that have this order.
+spec fn coverage(tasters: Map<Text, Taster>, order: Int) -> Int {
+  tasters.values().count(taster => taster.order == order and taster.state is not :abandoned)
+}
+
+// Ties go to the earliest order, which fills one Latin square before its mirror image.
+fn Study.least_covered_order(self) -> Size {
+  claim result < @plan.order_count()
+  claim every other in 0..@plan.order_count() {
+    coverage(@tasters, result) <= coverage(@tasters, other)
+  }
+
+  tasters = @tasters.values()
+  counts = List.filled_by(
+    @plan.order_count(),
+    order => tasters.count(taster => taster.order == order and taster.state is not :abandoned),
+  )
+  counts.find_min_by(count => count) else panic("a design has orders")
+}
+
+// Starts a session for a new taster, or for one whose last session was abandoned.
+pub fn Study.arrive(edit self, name: Str, now: Moment) -> Ticket {
+  spec id = unicode.name_key(name)
+  spec was = old @tasters
+  claim fails == (was.get(id) is some(known) and known.state is not :abandoned)
+  claim if fails { identical(self, old self) }
+  claim if succeeds {
+    result.key == id
+      and @tasters.has(id)
+      and @tasters[id].state == :live(now)
+      and result.session == @tasters[id].session
+      and result.codes == @plan.codes[@tasters[id].order]
+  }
+
+  claim if succeeds {
+    every _, taster in was { taster.session != result.session }
+  }
+
+  claim if succeeds and not was.has(id) {
+    every other in 0..@plan.order_count() {
+      coverage(was, @tasters[id].order) <= coverage(was, other)
+    }
+  }
+
+  claim every other: Text { other == id or @tasters.get(other) == was.get(other) }
+
+  key = unicode.name_key(name)
+  session = @sessions_started
+  taster = match @tasters.get(key) {
+    none => Taster { name, order: @least_covered_order(), attempts: 1, session, state: :live(now) }
+    some(known) => match known.state {
+      :live(_) => fail Refusal.at_another_booth
+      :completed(_) => fail Refusal.already_finished
+      :abandoned => Taster { ..known, attempts: known.attempts + 1, session, state: :live(now) }
+    }
+  }
+
+  ticket = Ticket {
+    key,
+    session,
+    codes: @plan.codes[taster.order],
+    is_returning: taster.attempts > 1,
+  }
+
+  @sessions_started += 1
+  @tasters[key] = taster
+  ticket
+}
+
+pub fn Study.live_sessions(self) -> List<Size> {
+  @tasters.filter_map((_, taster) => if taster.state is :live(_) { taster.session } else { none })
+}
+
+// Abandons each live session whose booth isn't running, or whose taster has been idle too long. The
+// time limit also covers a booth that's frozen, and so can't end the session itself.
+pub fn Study.release_absent(edit self, running: Set<Size>, now: Moment) {
+  claim @tasters.size == (old @tasters).size
+  claim every key, was in old @tasters {
+    if was.state is :live(last_active)
+        and (not running.has(was.session) or now - last_active >= @plan.idle_limit) {
+      @tasters.get(key) == Taster { ..was, state: :abandoned }
+    } else {
+      @tasters.get(key) == was
+    }
+  }
+
+  for _, edit taster in @tasters {
+    :live(last_active) = taster.state else continue
+    is_present = running.has(taster.session) and now - last_active < @plan.idle_limit
+    if not is_present { taster.state = :abandoned }
+  }
+}

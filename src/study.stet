@@ -17,13 +17,36 @@ pub type Study {
 }
   claim every _, taster in @tasters { taster.order < @plan.codes.size }
   claim every _, taster in @tasters { taster.session < @sessions_started }
+  claim every _, taster in @tasters {
+    if taster.state is :completed(scores) {
+      scores.size == @plan.products and scores.all(score => 1 <= score <= @plan.top_score)
+    }
+  }
   // Nobody is forgotten, and nobody's order or codes ever change.
   claim every method { @plan == old @plan and keeps_orders(old @tasters, @tasters) }
+  // A taster who has finished is never changed again.
+  claim every method { keeps_completed(old @tasters, @tasters) }
+  // An abandoned session stays abandoned. Its taster can only go on in a new one.
+  claim every method { revives_nothing(old @tasters, @tasters) }
 
 pub Study is Json { is_saved = true }
 
 spec fn keeps_orders(was: Map<Text, Taster>, now: Map<Text, Taster>) -> Bool {
   every key, taster in was { now.has(key) and now[key].order == taster.order }
+}
+
+spec fn keeps_completed(was: Map<Text, Taster>, now: Map<Text, Taster>) -> Bool {
+  every key, taster in was {
+    if taster.state is :completed(_) { now.get(key) == taster }
+  }
+}
+
+spec fn revives_nothing(was: Map<Text, Taster>, now: Map<Text, Taster>) -> Bool {
+  every key, taster in was {
+    if taster.state is :abandoned and now.get(key) is some(later) {
+      later.state is :abandoned or later.session > taster.session
+    }
+  }
 }
 
 // What a booth holds during a session. No two sessions have the same number.
@@ -32,6 +55,7 @@ pub data Ticket { key: Text, session: Size, codes: List<Int>, is_returning: Bool
 pub table Refusal  | message: Str {
   already_finished | "You've already finished this tasting. Thank you."
   at_another_booth | "That ID is in use at another booth."
+  session_ended    | "This session has ended, and its scores won't be used. You can start again."
 }
 
 pub fn Study.new(take plan: Plan) -> Study { Study { plan, tasters: Map(), sessions_started: 0 } }
@@ -126,5 +150,41 @@ pub fn Study.release_absent(edit self, running: Set<Size>, now: Moment) {
     :live(last_active) = taster.state else continue
     is_present = running.has(taster.session) and now - last_active < @plan.idle_limit
     if not is_present { taster.state = :abandoned }
+  }
+}
+
+// Takes all the scores that a session has so far. A full set completes it, and fewer only show that
+// the taster is still there. It can be repeated, since a save that failed may have taken effect.
+pub fn Study.record(edit self, ticket: Ticket, scores: [Int], now: Moment) {
+  require scores.size <= @plan.products, scores.all(score => @plan.is_score(score))
+  spec was = old @tasters
+  claim if was.get(ticket.key) is some(taster)
+      and taster.session == ticket.session
+      and taster.state is :live(_) {
+    succeeds
+      and @tasters.get(ticket.key) == Taster {
+        ..taster,
+        state: if scores.size == @plan.products { :completed(scores) } else { :live(now) },
+      }
+  } else {
+    identical(self, old self)
+  }
+
+  claim if succeeds and scores.size == @plan.products {
+    @tasters.has(ticket.key) and @tasters[ticket.key].state == :completed(scores)
+  }
+
+  claim every other: Text { other == ticket.key or @tasters.get(other) == was.get(other) }
+
+  edit taster = @tasters.get(ticket.key) else fail Refusal.session_ended
+  if taster.session != ticket.session { fail Refusal.session_ended }
+  match taster.state {
+    :live(_) => taster.state = if scores.size == @plan.products {
+      :completed(scores)
+    } else {
+      :live(now)
+    }
+    :completed(saved) => if saved != scores { fail Refusal.already_finished }
+    :abandoned => fail Refusal.session_ended
   }
 }

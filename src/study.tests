@@ -44,3 +44,37 @@ test "a taster can't be at two booths" {
   _ = study.welcome(["a"])
   expect study.arrive("A", noon) fails :at_another_booth
 }
+
+test "the last score completes a session, which then counts for good" {
+  var study = study_of(2)
+  ticket = study.arrive("a", noon)
+  study.record(ticket, [7], noon)
+  expect study.tasters["a"].state == :live(noon)
+  for _ in 0..2 { study.record(ticket, [7, 3], noon) }
+  expect study.record(ticket, [1, 1], noon) fails :already_finished
+
+  study.release_absent(Set(), noon + 24h)
+  expect study.tasters["a"].state == :completed([7, 3])
+  expect study.arrive("a", noon) fails :already_finished
+  expect study.welcome(["b", "c"]) == [201, 101]
+}
+
+test "each score restarts the idle limit" {
+  var study = study_of(2)
+  ticket = study.arrive("a", noon)
+  study.record(ticket, [7], noon + 9m)
+  study.release_absent(Set.of([0]), noon + 18m)
+  expect study.live_sessions() == [0]
+}
+
+test "an abandoned session can't be completed, even once its taster is back" {
+  var study = study_of(2)
+  stale = study.arrive("a", noon)
+  study.release_absent(Set(), noon)
+  expect study.record(stale, [1, 1], noon) fails :session_ended
+
+  fresh = study.arrive("a", noon)
+  expect study.record(stale, [1, 1], noon) fails :session_ended
+  study.record(fresh, [8, 9], noon)
+  expect study.tasters["a"].state == :completed([8, 9])
+}

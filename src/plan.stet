@@ -5,12 +5,12 @@ import time
 import ./design { ProductCount }
 
 pub type TopScore = Int where it >= 2
-pub type IdleLimit = time.Milliseconds where it >= 1s, "must be at least 1s"
+pub type IdleLimit = Duration where it >= 1s, "must be at least 1s"
 
 pub data Plan {
   products: ProductCount,
   top_score: TopScore,
-  idle_limit: IdleLimit,
+  idle_limit: time.Milliseconds,
   codes: List<List<Int>>,  // by order, and then by position
 }
   where codes.size == design.order_count(products), "needs a row of codes for each order",

@@ -1,0 +1,40 @@
+// The panel leader's commands, which are the only ones that see the products' names.
+import io
+import random
+import unicode
+import ./design
+import ./folder
+import ./plan { IdleLimit, Plan, TopScore }
+import ./study { Study }
+
+pub type Names = List<Text>
+  where it.size >= 2, "needs at least two products",
+    it.all(name => not unicode.trim(name).is_empty()), "can't be blank",
+    are_distinct(it), "can't name a product twice"
+
+fn are_distinct(names: [Text]) -> Bool {
+  Set.of(names.map(name => unicode.name_key(name))).size == names.size
+}
+
+pub fn init(path: Path, names: Names, top_score: TopScore, idle_limit: IdleLimit) {
+  var rng = random.new(Random.bytes(8).load_le64(0))
+  codes = plan.draw_codes(names, edit rng)
+  study = Study.new(Plan { products: names.size, top_score, idle_limit, codes })
+  folder.create(path, study, names)
+  orders = study.plan.order_count()
+  io.write_stdout("Created {orders} serving orders. Aim for a multiple of {orders} tasters.\n")
+}
+
+// Prints what to put in each cup, for the kitchen.
+pub fn print_sheet(path: Path) {
+  study = folder.read_study(path)
+  names = folder.read_names(path, study)
+  var rows: List<List<Text>> = [["Order", "Position", "Code", "Product"]]
+  for order, codes in study.plan.codes {
+    for position, product in design.serving_order(study.plan.products, order) {
+      rows.push(["{order + 1}", "{position + 1}", "{codes[position]}", names[product]])
+    }
+  }
+
+  io.write_stdout(unicode.format_table(rows, []))
+}

@@ -3,9 +3,14 @@
 //   study.json      the plan and the tasters, always replaced whole
 //   study-key.json  the products' names, which only the leader's account can read
 //   study.lock      held for a moment by whoever is reading or changing the study
+//   study-sessions/ an empty file for each session, which its booth keeps locked
+//
+// The kernel drops a lock when its process ends, however that happens. So a session's file shows
+// whether its booth is running, and a booth that crashes has nothing to clean up.
 import io
 import json { Json }
-import ./study { Study }
+import ./plan { Plan }
+import ./study { Study, Ticket }
 
 // A turn takes milliseconds, so a wait this long means that its holder is stuck.
 const lock_wait = 30s
@@ -15,6 +20,7 @@ pub table Problem | message: Str {
   has_study       | "that folder already has a study"
   damaged_study   | "study.json is damaged, or is from a newer version"
   damaged_key     | "study-key.json is damaged, or is from another study"
+  replaced_study  | "the study was replaced during this session"
 }
 
 data Key { products: List<Text> }
@@ -32,7 +38,40 @@ pub fn create(folder: Path, study: Study, names: [Text]) {
 
 pub fn read_study(folder: Path) -> Study {
   _lock = lock_to_read(folder)
-  load(folder)
+  load_as_of(folder, Clock.now())
+}
+
+// A booth's place in the study. Dropping it abandons the session, unless that's been completed.
+pub type Seat { pub readonly plan: Plan, pub readonly ticket: Ticket, _lock: io.File }
+
+pub fn take_seat(folder: Path, name: Str) -> Seat {
+  change(folder, (edit study, now) => {
+    ticket = study.arrive(name, now)
+
+    // This is locked before the session is saved, so that nobody finds it live and unlocked.
+    io.make_folders("{folder}/study-sessions", durable: false)
+    file = io.open_to_write(session_file(folder, ticket.session), durable: false)
+    file.lock(lock_wait)
+    Seat { plan: study.plan, ticket, _lock: file }
+  })
+}
+
+pub fn record(folder: Path, seat: Seat, scores: [Int]) {
+  change(folder, (edit study, now) => {
+    if study.plan != seat.plan { fail Problem.replaced_study }
+    study.record(seat.ticket, scores, now)
+  })
+}
+
+// Every change goes through here, one process at a time, so each sees all that came before it.
+fn change<R: Owned, E>(folder: Path, apply: fn(edit Study, Moment) -> R fails E) -> R {
+  check_has_study(folder)
+  _lock = lock_to_write(folder)
+  now = Clock.now()
+  var study = load_as_of(folder, now)
+  outcome = apply(edit study, now)
+  save(folder, study)
+  outcome
 }
 
 pub fn read_names(folder: Path, study: Study) -> List<Text> {
@@ -67,9 +106,29 @@ fn check_has_study(folder: Path) {
   if not io.exists("{folder}/study.json") { fail Problem.no_study }
 }
 
-fn load(folder: Path) -> Study {
+// Loads the study, and abandons the sessions of those who've left since it was saved.
+fn load_as_of(folder: Path, now: Moment) -> Study {
   saved = io.read("{folder}/study.json")
-  json.decode_saved<Study>(saved) catch _ { fail Problem.damaged_study }
+  var study = json.decode_saved<Study>(saved) catch _ { fail Problem.damaged_study }
+  var running = Set<Size>()
+  for session in study.live_sessions() {
+    if is_running(folder, session) { running.add(session) }
+  }
+
+  study.release_absent(running, now)
+  study
+}
+
+fn session_file(folder: Path, session: Size) -> Path { "{folder}/study-sessions/{session}.lock" }
+
+// The probe takes a shared lock, so that two readers can't mistake each other for a booth.
+fn is_running(folder: Path, session: Size) -> Bool {
+  file = io.open(session_file(folder, session)) catch io.Error { reason: :missing, .. } {
+    return false
+  }
+
+  file.lock(0s, shared: true) catch io.Error { reason: :busy, .. } { return true }
+  false
 }
 
 fn save(folder: Path, study: Study) { io.save("{folder}/study.json", json.encode(study)) }

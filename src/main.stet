@@ -3,6 +3,7 @@
 import cli
 import io
 import system
+import ./booth
 import ./folder
 import ./leader
 import ./plan { IdleLimit, TopScore }
@@ -11,6 +12,7 @@ import ./plan { IdleLimit, TopScore }
 type Command =
   | init(folder: cli.File, products: leader.Names, Settings)  // set up a study in a shared folder
   | sheet(folder: cli.File)  // print each order's codes and products, for the kitchen
+  | booth(folder: cli.File, taster: booth.TasterId?)  // run one taster's session
 
 data Settings {
   scale: TopScore = 9,    // scores run from 1 to this
@@ -20,12 +22,15 @@ data Settings {
 Command is cli.Cli
 Settings is cli.Cli
 
-fn run(command: Command) {
+fn run(command: Command) -> u8 {
   match command {
     :init(place, products, settings) =>
       leader.init(place.path(), products, settings.scale, settings.idle)
     :sheet(place) => leader.print_sheet(place.path())
+    :booth(place, taster) => return booth.run(place.path(), taster)
   }
+
+  0
 }
 
 fn report_failure(message: Str) -> u8 { io.report(1, "tasting: {system.unquoted_line(message)}") }
@@ -33,11 +38,9 @@ fn report_failure(message: Str) -> u8 { io.report(1, "tasting: {system.unquoted_
 fn main() -> u8 {
   command = cli.read<Command>("tasting") catch e { return cli.report(e) }
   run(command) catch failure {
-    return match failure {
+    match failure {
       folder.Problem(problem) => report_failure(problem.message)
       io.Error(error) => report_failure(error.unquoted())
     }
   }
-
-  0
 }

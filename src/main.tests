@@ -1,7 +1,7 @@
 // These tests run the real main on a simulated machine.
 import server/scenarios {
-  CommandResult, check_all_or_nothing, check_concurrent, read_file, remove_file, run_command,
-  write_file,
+  CommandResult, HostProcess, becomes_true, start_command, wait, check_all_or_nothing,
+  check_concurrent, read_file, remove_file, run_command, write_file,
 }
 
 fn with_machine(scene: fn()) { scenarios.run(main, autostart: false, scene) }
@@ -69,5 +69,118 @@ test "damaged files are reported, and a lost lock file does no harm" with scenar
     expect run_command("sheet s") == failure("study-key.json is damaged, or is from another study")
     write_file("s/study.json", "\{}")
     expect run_command("sheet s") == failure("study.json is damaged, or is from a newer version")
+  })
+}
+
+const codes_label = "Your samples, in order: "
+
+fn codes_shown(screen: Str) -> List<Text> {
+  (_, some(rest)) = screen.cut_text(codes_label) else return []
+  rest.cut('\n').0.words().map(code => copy code)
+}
+
+fn wait_for_sample(booth: HostProcess, number: Int) {
+  expect becomes_true(5s, () => booth.stdout().contains("Sample {number} of"))
+}
+
+// Starts a booth, and leaves its taster at the first sample.
+fn sit_down(taster: Str) -> HostProcess {
+  booth = start_command("booth s {taster}")
+  wait_for_sample(booth, 1)
+  booth
+}
+
+// Runs a whole session, and returns its codes.
+fn taste(taster: Str, scores: Str) -> List<Text> {
+  session = run_command("booth s {taster}", input: "{scores.replace(" ", "\n")}\n")
+  expect session.exit_code == 0
+  codes_shown(session.stdout)
+}
+
+test "a booth asks for an ID and for each score, until the answer makes sense" with scenarios {
+  with_study("Oat Soy --scale 5", () => {
+    codes = codes_of(1)
+    first = "Sample 1 of 2: taste {codes[0]}, and score it from 1 to 5: "
+    second = "Sample 2 of 2: taste {codes[1]}, and score it from 1 to 5: "
+    retry = "Please type a whole number from 1 to 5.\n{first}"
+    input = concat(["\n\u{1b}[A\nAnn\n0\n6\n\n2.5\n99999999999999999999\n", [255], "\n 5 \r\n1\n"])
+    expect run_command("booth s", input: input) == CommandResult {
+      stdout: "Your taster ID: ".repeat(3)
+        + "Welcome.\n{codes_label}{codes.join(" ")}\nType q to leave.\n\n"
+        + "{first}{retry.repeat(6)}{second}\nYour scores are saved. Thank you!\n",
+    }
+
+    expect run_command("booth s ann") == CommandResult {
+      exit_code: 1,
+      stderr: "You've already finished this tasting. Thank you.\n",
+    }
+  })
+}
+
+type Leaving = types_q | closes_input | is_killed | hangs_up | goes_idle
+
+fn leave(booth: HostProcess, way: Leaving) {
+  match way {
+    :types_q => booth.type_text("q\n")
+    :closes_input => booth.close_input()
+    :is_killed => booth.signal(:kill)
+    :hangs_up => booth.signal(:hup)
+    :goes_idle => wait(10m)
+  }
+
+  expect booth.wait_for_exit(5s) is some(code) and code != 0
+}
+
+test "however a taster leaves, their order is refilled, and is theirs if they return"
+    with scenarios {
+  way = each(Leaving.all)
+  with_study("Oat Soy Rice Pea", () => {
+    ann = sit_down("Ann")
+    ann.type_text("1\n")
+    wait_for_sample(ann, 2)
+    expect run_command("booth s Ann")
+      == CommandResult { exit_code: 1, stderr: "That ID is in use at another booth.\n" }
+    expect taste("Bob", "5 5 5 5") == codes_of(2)
+
+    leave(ann, way)
+    expect taste("Cy", "5 5 5 5") == codes_of(1)
+    expect taste("Ann", "9 9 9 9") == codes_of(1)
+    expect taste("Di", "5 5 5 5") == codes_of(3)
+  })
+}
+
+test "a slow taster is live for as long as the scores keep coming" with scenarios {
+  with_study("Oat Soy --idle 1m", () => {
+    ann = sit_down("Ann")
+    wait(50s)
+    ann.type_text("1\n")
+    wait(50s)
+    expect taste("Bob", "5 5") == codes_of(2)
+    ann.type_text("2\n")
+    expect ann.wait_for_exit(5s) == 0
+  })
+}
+
+test "a booth needs no names, and doesn't show a folder that's named after them" with scenarios {
+  with_study("Oat Soy", () => {
+    remove_file("s/study-key.json")
+    expect taste("Ann", "1 2").size == 2
+
+    write_file("Oat-or-Soy/study.json/in-the-way", "")
+    broken = run_command("booth Oat-or-Soy Ann")
+    expect broken
+      == CommandResult { exit_code: 1, stderr: "Please call the panel leader: it's a folder.\n" }
+  })
+}
+
+test "a booth doesn't put its scores in a study that replaced its own" with scenarios {
+  with_study("Oat Soy", () => {
+    ann = sit_down("Ann")
+    remove_file("s/study.json")
+    expect run_command("init s Rice Pea Hemp").exit_code == 0
+    ann.type_text("1\n")
+    expect ann.wait_for_exit(5s) == 1
+    expect ann.stderr()
+      == "Please call the panel leader: the study was replaced during this session.\n"
   })
 }

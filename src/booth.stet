@@ -1,0 +1,99 @@
+// One taster's session. A booth can't show a product's name, because it never reads them.
+import io
+import system
+import tasks
+import unicode
+import ./folder { Seat }
+import ./study
+
+pub type TasterId = Text where is_taster_id(it), "can't be blank or have control characters"
+
+fn is_taster_id(text: Str) -> Bool {
+  not unicode.trim(text).is_empty() and not text.chars.any(char => char.is_unsafe_to_print())
+}
+
+table Departure | message: Str {
+  left          | "You left before the end, so your scores won't be used. You can start again."
+  idle          | "No score came in time, so your scores won't be used. You can start again."
+}
+
+// Returns the exit code, which is 0 only if the session was completed and saved.
+pub fn run(path: Path, taster: TasterId?) -> u8 {
+  serve(path, taster) catch failure {
+    message: Text = match failure {
+      Departure(departure) => departure.message
+      study.Refusal(refusal) => refusal.message
+      folder.Problem(problem) => "Please call the panel leader: {problem.message}."
+      // This leaves out the path, since a folder may be named after its products.
+      io.Error(error) => "Please call the panel leader: {error.reason}."
+    }
+
+    io.print_error(message)
+    return 1
+  }
+
+  0
+}
+
+fn serve(path: Path, taster: TasterId?) {
+  name = taster else ask_for_id()
+  seat = folder.take_seat(path, unicode.trim(name))
+  io.write_stdout(greeting(seat))
+
+  var scores = List<Int>()
+  for position in 0..seat.ticket.codes.size {
+    scores.push(tasks.limit_waits(seat.plan.idle_limit, () => ask_for_score(seat, position)))
+    folder.record(path, seat, scores)
+  }
+
+  io.write_stdout("\nYour scores are saved. Thank you!\n")
+}
+
+fn greeting(seat: Seat) -> Text {
+  welcome = if seat.ticket.is_returning {
+    "Welcome back. Please start again from the first sample."
+  } else {
+    "Welcome."
+  }
+
+  codes = seat.ticket.codes.map(code => "{code}").join(" ")
+  "{welcome}\nYour samples, in order: {codes}\nType q to leave.\n\n"
+}
+
+fn ask_for_id() -> TasterId {
+  loop {
+    if TasterId.of(ask("Your taster ID: ")) is some(id) { return id }
+  }
+}
+
+fn ask_for_score(seat: Seat, position: Size) -> Int {
+  claim if succeeds { seat.plan.is_score(result) }
+
+  codes = seat.ticket.codes
+  top = seat.plan.top_score
+  loop {
+    answer = ask(
+      "Sample {position + 1} of {codes.size}: taste {codes[position]}, and score it from 1 to {top}: "
+    )
+    if answer is "q" | "Q" { fail Departure.left }
+    if answer.to_int() is some(score) and seat.plan.is_score(score) { return score }
+    io.write_stdout("Please type a whole number from 1 to {top}.\n")
+  }
+}
+
+// This reads no further than the line, which leaves the rest for the next taster's booth.
+fn ask(prompt: Str) -> Text {
+  io.write_stdout(prompt)
+  line = io.read_stdin_line(system.no_limit) catch io.Error { reason: :busy | :canceled, .. } {
+    io.write_stdout("\n")
+    fail Departure.idle
+  }
+
+  typed = line else {
+    io.write_stdout("\n")
+    fail Departure.left
+  }
+
+  // Bytes that aren't text are a wrong answer, like a blank line.
+  unicode.trim(typed.utf8() else "")
+}

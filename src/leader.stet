@@ -5,6 +5,7 @@ import unicode
 import ./design
 import ./folder
 import ./plan { IdleLimit, Plan, TopScore }
+import ./results
 import ./study { Study }
 
 pub type Names = List<Text>
@@ -37,4 +38,9 @@ pub fn print_sheet(path: Path) {
   }
 
   io.write_stdout(unicode.format_table(rows, []))
+}
+
+pub fn print_scores(path: Path) {
+  study = folder.read_study(path)
+  io.write_stdout(results.to_csv(results.ratings(study), folder.read_names(path, study)))
 }

@@ -13,6 +13,7 @@ type Command =
   | init(folder: cli.File, products: leader.Names, Settings)  // set up a study in a shared folder
   | sheet(folder: cli.File)  // print each order's codes and products, for the kitchen
   | booth(folder: cli.File, taster: booth.TasterId?)  // run one taster's session
+  | scores(folder: cli.File)  // print the completed sessions' scores as CSV
 
 data Settings {
   scale: TopScore = 9,    // scores run from 1 to this
@@ -27,6 +28,7 @@ fn run(command: Command) -> u8 {
     :init(place, products, settings) =>
       leader.init(place.path(), products, settings.scale, settings.idle)
     :sheet(place) => leader.print_sheet(place.path())
+    :scores(place) => leader.print_scores(place.path())
     :booth(place, taster) => return booth.run(place.path(), taster)
   }
 

@@ -184,3 +184,31 @@ test "a booth doesn't put its scores in a study that replaced its own" with scen
       == "Please call the panel leader: the study was replaced during this session.\n"
   })
 }
+
+const scores_header = "taster,attempt,order,position,code,product,previous,score\n"
+
+test "the scores have completed sessions only, with nothing from an earlier attempt"
+    with scenarios {
+  with_study("Oat Soy", () => {
+    expect run_command("booth s Ann", input: "1\n").exit_code == 1
+    expect run_command("booth s Bob", input: "2\n").exit_code == 1
+    cy = sit_down("Cy")
+    cy.type_text("3\n")
+    wait_for_sample(cy, 2)
+    expect run_command("scores s") == CommandResult { stdout: scores_header }
+
+    di = taste("Di", "4 5")
+    ann = taste("ANN", "8 9")
+    expect run_command("scores s").stdout
+      == scores_header
+        + "Ann,2,1,1,{ann[0]},Oat,,8\nAnn,2,1,2,{ann[1]},Soy,Oat,9\n"
+        + "Di,1,2,1,{di[0]},Soy,,4\nDi,1,2,2,{di[1]},Oat,Soy,5\n"
+  })
+}
+
+test "a taster's ID can't add a column or a formula to the scores" with scenarios {
+  with_study("Oat Soy", () => {
+    _ = taste("'=1+1,x'", "1 2")
+    expect run_command("scores s").stdout.lines()[1].starts_with(`"'=1+1,x",`)
+  })
+}

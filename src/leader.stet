@@ -5,6 +5,7 @@ import unicode
 import ./design
 import ./folder
 import ./plan { IdleLimit, Plan, TopScore }
+import ./report
 import ./results
 import ./study { Study }
 
@@ -43,4 +44,9 @@ pub fn print_sheet(path: Path) {
 pub fn print_scores(path: Path) {
   study = folder.read_study(path)
   io.write_stdout(results.to_csv(results.ratings(study), folder.read_names(path, study)))
+}
+
+pub fn print_report(path: Path) {
+  study = folder.read_study(path)
+  io.write_stdout(report.render(study, folder.read_names(path, study)))
 }

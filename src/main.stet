@@ -13,6 +13,7 @@ type Command =
   | init(folder: cli.File, products: leader.Names, Settings)  // set up a study in a shared folder
   | sheet(folder: cli.File)  // print each order's codes and products, for the kitchen
   | booth(folder: cli.File, taster: booth.TasterId?)  // run one taster's session
+  | report(folder: cli.File)  // print the mean scores, and any imbalance that remains
   | scores(folder: cli.File)  // print the completed sessions' scores as CSV
 
 data Settings {
@@ -29,6 +30,7 @@ fn run(command: Command) -> u8 {
       leader.init(place.path(), products, settings.scale, settings.idle)
     :sheet(place) => leader.print_sheet(place.path())
     :scores(place) => leader.print_scores(place.path())
+    :report(place) => leader.print_report(place.path())
     :booth(place, taster) => return booth.run(place.path(), taster)
   }
 

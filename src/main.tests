@@ -212,3 +212,71 @@ test "a taster's ID can't add a column or a formula to the scores" with scenario
     expect run_command("scores s").stdout.lines()[1].starts_with(`"'=1+1,x",`)
   })
 }
+
+test "the report counts only completed sessions in its scores and its balance" with scenarios {
+  with_study("Oat Soy Rice", () => {
+    _ = taste("Ann", "9 5 1")
+    _ = taste("Bob", "6 2 8")
+    cy = sit_down("Cy")
+    cy.type_text("1\n")
+    wait_for_sample(cy, 2)
+    expect run_command("booth s Di", input: "1\n1\n").exit_code == 1
+
+    expect run_command("report s").stdout == """
+      Tasters: 2 completed, 1 live, 1 abandoned
+
+      Scores from 1 to 9, in completed sessions
+      Product  Scores  Mean
+      Oat           2  8.50
+      Soy           2  5.50
+      Rice          2  1.50
+
+      Orders
+      Order  Completed  Live  Abandoned  Short  Products
+      1              1     0          0      0  Oat, Soy, Rice
+      2              1     0          0      0  Soy, Rice, Oat
+      3              0     1          0      1  Rice, Oat, Soy
+      4              0     0          1      1  Rice, Soy, Oat
+      5              0     0          0      1  Oat, Rice, Soy
+      6              0     0          0      1  Soy, Oat, Rice
+
+      Times served in each position
+      Product  1  2  3
+      Oat      1  0  1
+      Soy      1  1  0
+      Rice     0  1  1
+
+      Times served straight after each product
+      Product  after Oat  after Soy  after Rice
+      Oat              -          0           1
+      Soy              1          -           0
+      Rice             0          2           -
+
+      Imbalance that remains
+      Table         Fewest  Most  Gap
+      Positions          0     1    1
+      Predecessors       0     2    2
+
+      Evening out the orders takes 4 more completed sessions.
+
+      Unfinished
+      Taster  Order  Session
+      Cy          3  live
+      Di          4  abandoned
+
+      """
+  })
+}
+
+test "the report says when the study is balanced, and not before" with scenarios {
+  with_study("Oat Soy", () => {
+    empty = run_command("report s").stdout
+    expect empty.contains("Oat           0     -\n")
+      and empty.ends_with("\nNobody has finished yet.\n")
+    _ = taste("Ann", "1 2")
+    expect run_command("report s").stdout.ends_with(" takes 1 more completed session.\n")
+    _ = taste("Bob", "1 2")
+    expect run_command("report s").stdout
+      .ends_with("\nBalanced: every order has been completed equally often.\n")
+  })
+}

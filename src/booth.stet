@@ -43,10 +43,33 @@ fn serve(path: Path, taster: TasterId?) {
   var scores = List<Int>()
   for position in 0..seat.ticket.codes.size {
     scores.push(tasks.limit_waits(seat.plan.idle_limit, () => ask_for_score(seat, position)))
-    folder.record(path, seat, scores)
+    record_patiently(path, seat, scores)
   }
 
   io.write_stdout("\nYour scores are saved. Thank you!\n")
+}
+
+// A failing disk shouldn't cost a taster their sitting, so this tries for as long as the session
+// could still be live.
+fn record_patiently(path: Path, seat: Seat, scores: [Int]) {
+  claim if succeeds { folder.record(scores: scores) returned _ }
+
+  deadline = Clock.monotonic() + seat.plan.idle_limit
+  var has_warned = false
+  loop {
+    folder.record(path, seat, scores) catch io.Error(error) {
+      if Clock.monotonic() >= deadline { fail error }
+      if not has_warned {
+        io.print_error("Still trying to save. Please call the panel leader: {error.reason}.")
+      }
+
+      has_warned = true
+      if tasks.sleep(1s) is not :woke { fail error }
+      continue
+    }
+
+    return
+  }
 }
 
 fn greeting(seat: Seat) -> Text {

@@ -1,7 +1,7 @@
 // These tests run the real main on a simulated machine.
 import server/scenarios {
   CommandResult, HostProcess, becomes_true, start_command, wait, check_all_or_nothing,
-  check_concurrent, read_file, remove_file, run_command, write_file,
+  check_concurrent, read_file, remove_file, run_command, set_disk_fault, write_file,
 }
 
 fn with_machine(scene: fn()) { scenarios.run(main, autostart: false, scene) }
@@ -278,5 +278,34 @@ test "the report says when the study is balanced, and not before" with scenarios
     _ = taste("Bob", "1 2")
     expect run_command("report s").stdout
       .ends_with("\nBalanced: every order has been completed equally often.\n")
+  })
+}
+
+test "a booth waits out a failing disk, and the scores count once" with scenarios {
+  fault: scenarios.DiskFault = each(:full, :error, :error_after(1))
+  with_study("Oat Soy", () => {
+    ann = sit_down("Ann")
+    ann.type_text("7\n")
+    wait_for_sample(ann, 2)
+    set_disk_fault(fault)
+    ann.type_text("3\n")
+    wait(1m)
+    expect ann.stderr().count("Still trying to save.") == 1 and not ann.stdout().contains("saved")
+
+    set_disk_fault(:ok)
+    expect ann.wait_for_exit(5s) == 0
+    codes = codes_of(1)
+    expect run_command("scores s").stdout
+      == "{scores_header}Ann,1,1,1,{codes[0]},Oat,,7\nAnn,1,1,2,{codes[1]},Soy,Oat,3\n"
+  })
+}
+
+test "a booth gives up on a full disk at the idle limit" with scenarios {
+  with_study("Oat Soy --idle 1m", () => {
+    ann = sit_down("Ann")
+    set_disk_fault(:full)
+    ann.type_text("7\n")
+    expect ann.wait_for_exit(65s) == 1
+    expect run_command("report s").stdout.starts_with("Tasters: 0 completed, 0 live, 1 abandoned\n")
   })
 }

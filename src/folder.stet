@@ -88,6 +88,10 @@ pub fn read_names(folder: Path, study: Study) -> List<Text> {
 fn lock_to_write(folder: Path) -> io.File {
   file = io.open_to_write("{folder}/study.lock", durable: false)
   file.lock(lock_wait)
+
+  // The last holder may have died between its rename and its sync. Without this, an answer such as
+  // "you've already finished" could be undone by a power cut.
+  io.sync(folder)
   file
 }
 

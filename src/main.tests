@@ -1,4 +1,5 @@
 // These tests run the real main on a simulated machine.
+import tasks
 import server/scenarios {
   CommandResult, HostProcess, becomes_true, start_command, wait, check_all_or_nothing,
   check_concurrent, read_file, remove_file, run_command, set_disk_fault, write_file,
@@ -307,5 +308,83 @@ test "a booth gives up on a full disk at the idle limit" with scenarios {
     ann.type_text("7\n")
     expect ann.wait_for_exit(65s) == 1
     expect run_command("report s").stdout.starts_with("Tasters: 0 completed, 0 live, 1 abandoned\n")
+  })
+}
+
+test "tasters who arrive at the same moment get different orders" with scenarios {
+  with_study("Oat Soy Rice Pea", () => {
+    shown = simulate(only: [], () => tasks.map_index(4, number => {
+      booth = start_command("booth s T{number}")
+      expect becomes_true(5m, () => booth.stdout().contains("Sample 1 of"))
+      codes_shown(booth.stdout())
+    }))
+
+    expect shown.sorted() == List.filled_by(4, order => codes_of(order + 1)).sorted()
+  })
+}
+
+test "a session acts as if it ran before or after another command" with scenarios {
+  other = each("booth s Bob", "scores s")
+  with_study("Oat Soy", () => {
+    check_concurrent(
+      "booth s Ann",
+      other,
+      reads: ["report s", "scores s"],
+      first_input: "1\n2\n",
+      second_input: "3\n4\n",
+    )
+  })
+}
+
+test "of two leaders who set up at once, one gets their whole study" with scenarios {
+  with_machine(() => {
+    commands = ["init s Oat Soy", "init s Rice Pea Hemp"]
+    codes = simulate(only: [], () => tasks.map_index(2, at => run_command(commands[at]).exit_code))
+    expect codes.sorted() == [0, 1]
+    expect products_of(1).join(" ") == if codes[0] == 0 { "Oat Soy" } else { "Rice Pea Hemp" }
+  })
+}
+
+test "whatever fails, init makes a whole study or none" with scenarios {
+  with_machine(() => {
+    first = simulate(() => run_command("init s Oat Soy"))
+    second = run_command("init s Rice Pea")
+    if second.exit_code == 0 {
+      expect first.exit_code != 0 and products_of(1) == ["Rice", "Pea"]
+    } else {
+      expect second == failure("that folder already has a study")
+        and products_of(1) == ["Oat", "Soy"]
+    }
+  })
+}
+
+test "whatever fails, a session counts in full or not at all, and its taster can finish"
+    with scenarios {
+  with_study("Oat Soy", () => {
+    bob = taste("Bob", "5 6")
+    others = "{scores_header}Bob,1,1,1,{bob[0]},Oat,,5\nBob,1,1,2,{bob[1]},Soy,Oat,6\n"
+    first = simulate(() => run_command("booth s Ann", input: "1\n2\n"))
+    scenarios.power_loss()
+
+    ann = codes_of(2)
+    saved = run_command("scores s").stdout
+    if saved == others {
+      expect not first.stdout.contains("Your scores are saved")
+      expect taste("Ann", "8 9") == ann
+      rows = run_command("scores s").stdout.lines().map(line => copy line)
+      expect rows.size == 5 and rows[3].ends_with(",Soy,,8") and rows[4].ends_with(",Oat,Soy,9")
+    } else {
+      expect saved == "{others}Ann,1,2,1,{ann[0]},Soy,,1\nAnn,1,2,2,{ann[1]},Oat,Soy,2\n"
+    }
+  })
+}
+
+test "whatever fails, a taster who's told that they've finished has their scores kept"
+    with scenarios {
+  with_study("Oat Soy", () => {
+    _ = simulate(() => run_command("booth s Ann", input: "1\n2\n"))
+    has_finished = run_command("booth s Ann").stderr.contains("already finished")
+    scenarios.power_loss()
+    expect run_command("scores s").stdout.lines().size == if has_finished { 3 } else { 1 }
   })
 }

@@ -388,3 +388,103 @@ test "whatever fails, a taster who's told that they've finished has their scores
     expect run_command("scores s").stdout.lines().size == if has_finished { 3 } else { 1 }
   })
 }
+
+// A model of the spec, which knows only what the booths and the kitchen's sheet show.
+type Person = Int where 0 <= it < 5
+type Mark = Int where 1 <= it <= 9
+
+type Event =
+  | arrives(Person)
+  | scores(Person, Mark)
+  | finishes(Person, Mark)
+  | is_killed(Person)
+  | all_wander_off
+
+type Day = List<Event> where it.size <= 30
+
+// `scores` is empty for someone who has walked away, and `booth` is none unless they're tasting.
+data Panelist { order: Int, attempt: Int, scores: List<Int>, booth: HostProcess? }
+data Model { products: Int, orders: List<List<Text>>, panel: Map<Int, Panelist> = Map() }
+
+fn Model.covering(self, order: Int) -> Int {
+  @panel.count((_, one) => one.order == order and (one.booth is not none or one.scores.size > 0))
+}
+
+fn Model.arrive(edit self, person: Person) {
+  known = copy @panel.get(person)
+  if known is some(one) and (one.booth is not none or one.scores.size > 0) {
+    expect run_command("booth s T{person}", input: "1\n1\n1\n").exit_code == 1
+    return
+  }
+
+  booth = sit_down("T{person}")
+  order = @orders.find(codes_shown(booth.stdout())) else panic("those codes aren't on the sheet")
+  if known is some(one) {
+    expect order == one.order
+  } else {
+    for other in 0..@orders.size { expect @covering(order) <= @covering(other) }
+  }
+
+  @panel[person] = Panelist { order, attempt: (known?.attempt else 0) + 1, scores: [], booth }
+}
+
+fn Model.score(edit self, person: Person, mark: Mark) {
+  edit one = @panel.get(person) else return
+  booth = one.booth else return
+  booth.type_text("{mark}\n")
+  one.scores.push(mark)
+  if one.scores.size < @products { return wait_for_sample(booth, one.scores.size + 1) }
+
+  expect booth.wait_for_exit(5s) == 0
+  expect not ["Oat", "Soy", "Rice"].any(name => (booth.stdout() + booth.stderr()).contains(name))
+  one.booth = none
+}
+
+fn Panelist.walk_away(edit self, way: Leaving) {
+  leave(@booth else return, way)
+  (@booth, @scores) = (none, [])
+}
+
+fn Model.expected_scores(self) -> Text {
+  var rows = copy scores_header
+  for person, one in @panel {
+    if one.scores.size < @products { continue }
+    served = products_of(one.order + 1)
+    for at, score in one.scores {
+      previous = if at == 0 { "" } else { served[at - 1] }
+      rows.add("T{person},{one.attempt},{one.order + 1},{at + 1},{@orders[one.order][at]},")
+      rows.add("{served[at]},{previous},{score}\n")
+    }
+  }
+
+  rows
+}
+
+test "any day at the booths matches a model of the spec" (day: Day, has_three: Bool)
+    with scenarios {
+  (names, products, orders) = if has_three { ("Oat Soy Rice", 3, 6) } else { ("Oat Soy", 2, 2) }
+  with_study(names, () => {
+    var model = Model { products, orders: List.filled_by(orders, order => codes_of(order + 1)) }
+    for event in day {
+      match event {
+        :arrives(person) => model.arrive(person)
+        :scores(person, mark) => model.score(person, mark)
+        :finishes(person, mark) => {
+          model.arrive(person)
+          for _ in 0..products { model.score(person, mark) }
+        }
+        :is_killed(person) => if edit model.panel.get(person) is some(one) {
+          one.walk_away(:is_killed)
+        }
+        :all_wander_off => for _, edit one in model.panel { one.walk_away(:goes_idle) }
+      }
+    }
+
+    completed = model.panel.count((_, one) => one.scores.size == products)
+    live = model.panel.count((_, one) => one.booth is not none)
+    abandoned = model.panel.size - completed - live
+    expect run_command("scores s").stdout == model.expected_scores()
+    expect run_command("report s").stdout.lines()[0]
+      == "Tasters: {completed} completed, {live} live, {abandoned} abandoned"
+  })
+}

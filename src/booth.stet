@@ -21,7 +21,7 @@ table Departure | message: Str {
 pub fn run(path: Path, taster: TasterId?) -> u8 {
   serve(path, taster) catch failure {
     message: Text = match failure {
-      Departure(departure) => departure.message
+      Departure(departure) => "\n{departure.message}"  // The prompt's line is still open.
       study.Refusal(refusal) => refusal.message
       folder.Problem(problem) => "Please call the panel leader: {problem.message}."
       // This leaves out the path, since a folder may be named after its products.
@@ -42,7 +42,7 @@ fn serve(path: Path, taster: TasterId?) {
 
   var scores = List<Int>()
   for position in 0..seat.ticket.codes.size {
-    scores.push(tasks.limit_waits(seat.plan.idle_limit, () => ask_for_score(seat, position)))
+    scores.push(wait_for_score(seat, position))
     record_patiently(path, seat, scores)
   }
 
@@ -89,6 +89,25 @@ fn ask_for_id() -> TasterId {
   }
 }
 
+fn wait_for_score(seat: Seat, position: Size) -> Int {
+  tasks.limit_waits(seat.plan.idle_limit, () => ask_for_score(seat, position)) catch io.Error {
+    reason: :busy | :canceled,
+    ..,
+  } {
+    discard_typing()
+    fail Departure.idle
+  }
+}
+
+// A terminal keeps a half-typed line for its next reader, where it would become part of the next
+// taster's ID. Raw mode makes that line readable.
+fn discard_typing() {
+  if not Terminal.is_terminal(:input) { return }
+  :done(previous) = Terminal.set_input_mode(:raw) else return
+  _ = tasks.limit_waits(50ms, () => Stdin.read(4096))
+  _ = Terminal.set_input_mode(previous)
+}
+
 fn ask_for_score(seat: Seat, position: Size) -> Int {
   claim if succeeds { seat.plan.is_score(result) }
 
@@ -107,15 +126,7 @@ fn ask_for_score(seat: Seat, position: Size) -> Int {
 // This reads no further than the line, which leaves the rest for the next taster's booth.
 fn ask(prompt: Str) -> Text {
   io.write_stdout(prompt)
-  line = io.read_stdin_line(system.no_limit) catch io.Error { reason: :busy | :canceled, .. } {
-    io.write_stdout("\n")
-    fail Departure.idle
-  }
-
-  typed = line else {
-    io.write_stdout("\n")
-    fail Departure.left
-  }
+  typed = io.read_stdin_line(system.no_limit) else fail Departure.left
 
   // Bytes that aren't text are a wrong answer, like a blank line.
   unicode.trim(typed.utf8() else "")

@@ -59,6 +59,8 @@ pub fn take_seat(folder: Path, name: Str) -> Seat {
 pub fn record(folder: Path, seat: Seat, scores: [Int]) {
   change(folder, (edit study, now) => {
     if study.plan != seat.plan { fail Problem.replaced_study }
+
+    // allow(slow-guard): a session has a handful of scores, and the save costs far more.
     study.record(seat.ticket, scores, now)
   })
 }

@@ -130,6 +130,12 @@ fn leave(booth: HostProcess, way: Leaving) {
   }
 
   expect booth.wait_for_exit(5s) is some(code) and code != 0
+  expect booth.stderr() == match way {
+    :types_q | :closes_input =>
+      "\nYou left before the end, so your scores won't be used. You can start again.\n"
+    :goes_idle => "\nNo score came in time, so your scores won't be used. You can start again.\n"
+    :is_killed | :hangs_up => ""
+  }
 }
 
 test "however a taster leaves, their order is refilled, and is theirs if they return"

@@ -37,6 +37,11 @@ spec fn is_rating_by(study: Study, taster: Taster, rating: Rating) -> Bool {
     and at < study.plan.products
     and rating.code == study.plan.codes[taster.order][at]
     and rating.product == design.product_at(study.plan.products, taster.order, at)
+    and if at == 0 {
+      rating.previous is none
+    } else {
+      rating.previous == design.product_at(study.plan.products, taster.order, at - 1)
+    }
 }
 
 fn ratings_by(study: Study, taster: Taster) -> List<Rating> {

@@ -22,3 +22,23 @@
 6. Once a taster has been told that their scores are saved, those scores are never lost, changed,
    counted twice or credited to the wrong product.
 7. The leader's tables show the imbalance that's really in the completed sessions.
+
+## Other rules
+- Among equally covered orders, a new taster gets the one with the lowest number.
+- A taster's ID ignores case and the spaces around it. It can't be blank or have control characters.
+  The results use the spelling from their first visit.
+- A taster can complete a study once, and can't start at a second booth while they're live at one.
+- Each sample gets one whole-number score, from 1 to `--scale`, which is 9 unless it's given. A score
+  can't be taken back. An answer that isn't a score is asked again, and doesn't restart the idle limit.
+- The idle limit is 10 minutes unless it's given, and at least a second. It's judged by the date, so a
+  clock that jumps forward by that much abandons the live sessions.
+- An unfinished session's scores are never written to disk.
+- Codes belong to an order, so tasters with the same order share them and trays can be made ahead. No
+  code is used twice in a study, or is a number in a product's name. They have three digits, or more
+  if a study needs more than there are.
+- A study has at least two products, whose names differ by more than case. `init` never replaces one.
+- The report counts each taster once, by their latest session. In the CSV, `attempt` is above 1 for
+  someone who had abandoned a session, and so may have tasted some samples before.
+- If a score can't be saved, the booth says so and keeps trying until the idle limit. Any other command,
+  or a booth that's starting, gives up after waiting 30 seconds for the study's lock.
+- A booth's failures leave out the folder's path, since it may be named after the products.

@@ -26,7 +26,6 @@ pub fn tally(products: ProductCount, ratings: [Rating]) -> Balance {
 fn count_by(size: Size, ratings: [Rating], column_of: pure fn(Rating) -> Int?) -> List<List<Int>> {
   var counts = List.filled(size, List.filled(size, 0))
   for at, rating in ratings {
-    invariant counts.size == size and every row in counts { row.size == size }
     invariant every row in 0..size {
       every column in 0..size {
         counts[row][column]

@@ -23,7 +23,7 @@ pub table Problem | message: Str {
   replaced_study  | "the study was replaced during this session"
 }
 
-data Key { products: List<Text> }
+data Key { study_id: Text? = none, products: List<Text> }
 
 Key is Json { is_saved = true }
 
@@ -32,7 +32,8 @@ pub fn create(folder: Path, study: Study, names: [Text]) {
   io.make_folders(folder)
   _lock = lock_to_write(folder)
   if io.exists("{folder}/study.json") { fail Problem.has_study }
-  io.save_private("{folder}/study-key.json", json.pretty(json.encode(Key { products: names })))
+  key = Key { study_id: study.plan.id, products: names }
+  io.save_private("{folder}/study-key.json", json.pretty(json.encode(key)))
   save(folder, study)
 }
 
@@ -79,10 +80,22 @@ fn change<R: Owned, E>(folder: Path, apply: fn(edit Study, Moment) -> R fails E)
 pub fn read_names(folder: Path, study: Study) -> List<Text> {
   claim if succeeds { result.size == study.plan.products }
 
-  saved = io.read("{folder}/study-key.json")
-  key = json.decode_saved<Key>(saved) catch _ { fail Problem.damaged_key }
-  if key.products.size != study.plan.products { fail Problem.damaged_key }
+  // The names are those of a key that was made for this study.
+  claim if succeeds {
+    any load_key(_) returned key { key.study_id == study.plan.id and key.products == result }
+  }
+
+  key = load_key(folder)
+  if key.study_id != study.plan.id or key.products.size != study.plan.products {
+    fail Problem.damaged_key
+  }
+
   key.products
+}
+
+fn load_key(folder: Path) -> Key {
+  saved = io.read("{folder}/study-key.json")
+  json.decode_saved<Key>(saved) catch _ { fail Problem.damaged_key }
 }
 
 // The lock is on a file, because on a network disk a folder's lock may only hold on one machine.

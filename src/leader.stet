@@ -2,6 +2,7 @@
 import io
 import random
 import unicode
+import uuid
 import ./design
 import ./folder
 import ./plan { IdleLimit, Plan, TopScore }
@@ -21,7 +22,8 @@ fn are_distinct(names: [Text]) -> Bool {
 pub fn init(path: Path, names: Names, top_score: TopScore, idle_limit: IdleLimit) {
   var rng = random.new(Random.bytes(8).load_le64(0))
   codes = plan.draw_codes(names, edit rng)
-  study = Study.new(Plan { products: names.size, top_score, idle_limit, codes })
+  id = "{uuid.v4(Random.bytes(16))}"
+  study = Study.new(Plan { id, products: names.size, top_score, idle_limit, codes })
   folder.create(path, study, names)
   orders = study.plan.order_count()
   io.write_stdout("Created {orders} serving orders. Aim for a multiple of {orders} tasters.\n")

@@ -73,6 +73,64 @@ test "damaged files are reported, and a lost lock file does no harm" with scenar
   })
 }
 
+fn contents_of(path: Str) -> Text { read_file(path) else panic("the test made that file") }
+
+const wrong_key = "study-key.json is damaged, or is from another study"
+
+test "the leader's commands refuse any key but the study's own" with scenarios {
+  command = each("sheet s", "report s", "scores s")
+  with_study("Oat Soy", () => {
+    _ = taste("Ann", "1 2")
+    before = run_command(command)
+    own = contents_of("s/study-key.json")
+    expect run_command("init other Rice Hemp").exit_code == 0
+    expect run_command("init swapped Soy Oat").exit_code == 0
+    keys: List<Text> = [
+      contents_of("other/study-key.json"),
+      contents_of("swapped/study-key.json"),
+      `{"products":["Rice","Hemp"]}`,
+      own.replace(`"Soy"`, `"Soy","Pea"`),
+      own.first_bytes(own.size - 1),
+    ]
+    for key in keys {
+      write_file("s/study-key.json", key)
+      expect run_command(command) == failure(wrong_key)
+    }
+
+    write_file("s/study-key.json", own)
+    expect run_command(command) == before and before.stdout.contains("Oat")
+  })
+}
+
+// These files are as the first version saved them, with no ID.
+const first_key = `{"products":["Oat","Soy"]}`
+
+const first_study = `{"plan":{"products":2,"top_score":9,"idle_limit":600000,`
+  + `"codes":[[131,307],[243,280]]},"tasters":{`
+  + `"ann":{"name":"Ann","order":0,"attempts":1,"session":0,"state":{"completed":[7,2]}},`
+  + `"bob":{"name":"Bob","order":1,"attempts":1,"session":1,`
+  + `"state":{"live":"2027-01-07T17:46:30.937551Z"}}},"sessions_started":2}`
+
+test "a study from the first version can be finished, but not with a newer study's key"
+    with scenarios {
+  with_machine(() => {
+    write_file("s/study.json", first_study)
+    write_file("s/study-key.json", first_key)
+    expect taste("Bob", "4 5") == ["243", "280"]
+    expect run_command("scores s").stdout
+      == scores_header
+        + "Ann,1,1,1,131,Oat,,7\nAnn,1,1,2,307,Soy,Oat,2\n"
+        + "Bob,2,2,1,243,Soy,,4\nBob,2,2,2,280,Oat,Soy,5\n"
+
+    // The first version refuses a field that it doesn't know, and its booths may still be running.
+    expect not contents_of("s/study.json").contains(`"id"`)
+
+    expect run_command("init other Rice Hemp").exit_code == 0
+    write_file("s/study-key.json", contents_of("other/study-key.json"))
+    expect run_command("scores s") == failure(wrong_key)
+  })
+}
+
 const codes_label = "Your samples, in order: "
 
 fn codes_shown(screen: Str) -> List<Text> {

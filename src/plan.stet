@@ -8,6 +8,7 @@ pub type TopScore = Int where it >= 2
 pub type IdleLimit = Duration where it >= 1s, "must be at least 1s"
 
 pub data Plan {
+  id: Text? = none,  // random, and also in the study's key. The first version saved none.
   products: ProductCount,
   top_score: TopScore,
   idle_limit: time.Milliseconds,

@@ -131,6 +131,42 @@ test "a study from the first version can be finished, but not with a newer study
   })
 }
 
+test "a study that breaks a rule is reported, and is neither served nor overwritten"
+    with scenarios {
+  (sound, broken) = each(
+    ("[131,307]", "[131,131]"),
+    ("[243,280]", "[243,307]"),
+    ("[243,280]", "[243]"),
+    (",[243,280]", ""),
+    ("600000", "0"),
+    ("600000", "999"),
+    ("600000", "-600000"),
+    (`"order":1`, `"order":2`),
+    ("[7,2]", "[7]"),
+    ("[7,2]", "[7,0]"),
+    ("[7,2]", "[7,10]"),
+    (`"sessions_started":2`, `"sessions_started":1`),
+    (`"bob":`, `"ann":`),
+  )
+  damaged = first_study.replace(sound, broken)
+  message = "study.json is damaged, or is from a newer version"
+  with_machine(() => {
+    write_file("s/study.json", damaged)
+    write_file("s/study-key.json", first_key)
+    for command in ["sheet s", "report s", "scores s"] {
+      expect run_command(command) == failure(message)
+    }
+
+    expect run_command("booth s Cy", input: "1\n2\n")
+      == CommandResult { exit_code: 1, stderr: "Please call the panel leader: {message}.\n" }
+    expect read_file("s/study.json") == damaged
+  })
+}
+
+test "the shortest idle limit that init takes can be read back" with scenarios {
+  with_study("Oat Soy --idle 1s", () => { expect taste("Ann", "1 2") == codes_of(1) })
+}
+
 const codes_label = "Your samples, in order: "
 
 fn codes_shown(screen: Str) -> List<Text> {

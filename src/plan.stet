@@ -23,27 +23,82 @@ pub fn Plan.order_count(self) -> Size { @codes.size }
 
 pub fn Plan.is_score(self, number: Int) -> Bool { 1 <= number <= @top_score }
 
+pub spec fn has_no_repeats(codes: [List<Int>]) -> Bool {
+  codes.flat_map(row => row).all_distinct(code => code)
+}
+
+// This runs whenever a study is read, so it doesn't compare each pair of codes.
+pub fn are_all_different(codes: [List<Int>]) -> Bool {
+  claim result == has_no_repeats(codes)
+
+  all = codes.flat_map(row => copy row)
+  Set.of(all).size == all.size
+}
+
 // Draws a different code for each sample of each order, so that neighbors can't compare notes and
 // the kitchen can tell a tray by any of its codes. They have three digits, if there are enough.
 pub fn draw_codes(names: [Text], edit rng: random.Rng) -> List<List<Int>> {
   require names.size >= 2
+  claim result.size == design.order_count(names.size)
+  claim every row in result { row.size == names.size }
+  claim has_no_repeats(result)
 
-  needed = design.order_count(names.size) * names.size
+  // No code is short, or gives a product away.
+  claim every row in result {
+    every code in row {
+      code >= 100 and every name in names { not numbers_in(name).has(code) }
+    }
+  }
+
+  orders = design.order_count(names.size)
   giveaways = Set.of(names.flat_map(name => numbers_in(name)))
   var lowest = 100
   loop {
-    var pool = List<Int>()
-    for code in lowest..10 * lowest {
-      if not giveaways.has(code) { pool.push(code) }
-    }
+    invariant lowest >= 100
 
-    if pool.size >= needed {
+    var pool = codes_from(lowest, giveaways)
+    if pool.size >= orders * names.size {
       rng.shuffle(edit pool)
-      return pool[..needed].chunks(names.size).map(row => copy row)
+      return deal(pool, orders, names.size)
     }
 
     lowest *= 10
   }
+}
+
+// Lists the codes that have as many digits as `lowest`, which is a power of ten.
+fn codes_from(lowest: Int, giveaways: Set<Int>) -> List<Int> {
+  claim result.all_distinct(code => code)
+  claim every code in result { code >= lowest and not giveaways.has(code) }
+
+  var pool = List<Int>()
+  for code in lowest..10 * lowest {
+    invariant pool.all_distinct(each => each)
+    invariant every each in pool { lowest <= each < code and not giveaways.has(each) }
+
+    if not giveaways.has(code) { pool.push(code) }
+  }
+
+  pool
+}
+
+// Cuts the start of the pool into rows.
+fn deal(pool: [Int], rows: Size, width: Size) -> List<List<Int>> {
+  require rows * width <= pool.size
+  claim result.size == rows
+  claim every row in result { row.size == width and row.all(code => pool.has(code)) }
+  claim result.flat_map(row => row) == pool[..rows * width]
+
+  var dealt = List<List<Int>>()
+  for at in 0..rows {
+    invariant dealt.size == at and at * width <= rows * width
+    invariant every row in dealt { row.size == width and row.all(code => pool.has(code)) }
+    invariant dealt.flat_map(row => row) == pool[..at * width]
+
+    dealt.push(pool[at * width..(at + 1) * width])
+  }
+
+  dealt
 }
 
 // Recipes are often known by a number, as in "Batch 317", and that number wouldn't be a blind code.

@@ -2,7 +2,7 @@
 // supplies the time and the locks.
 import json { Json }
 import unicode
-import ./plan { Plan }
+import ./plan { Plan, are_all_different, has_no_repeats }
 
 // Only a completed session has anywhere to keep scores. They're in the order of serving.
 pub type State = live(last_active: Moment) | abandoned | completed(scores: List<Int>)
@@ -15,6 +15,9 @@ pub type Study {
   pub readonly tasters: Map<Text, Taster>,  // by unicode.name_key
   sessions_started: Size,
 }
+  // No two cups have the same code.
+  claim are_all_different(@plan.codes)
+  claim @plan.idle_limit >= 1s
   claim every _, taster in @tasters { taster.order < @plan.codes.size }
   claim every _, taster in @tasters { taster.session < @sessions_started }
   claim every _, taster in @tasters {
@@ -58,7 +61,12 @@ pub table Refusal  | message: Str {
   session_ended    | "This session has ended, and its scores won't be used. You can start again."
 }
 
-pub fn Study.new(take plan: Plan) -> Study { Study { plan, tasters: Map(), sessions_started: 0 } }
+pub fn Study.new(take plan: Plan) -> Study {
+  require are_all_different(plan.codes)
+  proved require has_no_repeats(plan.codes), plan.idle_limit >= 1s
+
+  Study { plan, tasters: Map(), sessions_started: 0 }
+}
 
 // The number of completed and live sessions that have this order.
 spec fn coverage(tasters: Map<Text, Taster>, order: Int) -> Int {

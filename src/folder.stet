@@ -127,10 +127,31 @@ fn check_has_study(folder: Path) {
 
 // Loads the study, and abandons the sessions of those who've left since it was saved.
 fn load_as_of(folder: Path, now: Moment) -> Study {
+  // A live session counts as running if its booth was found, and otherwise only after a search.
+  claim before Study.release_absent(_, running, at) {
+    at == now and every session in running { is_running(session: session) returned true }
+  }
+
+  claim before Study.release_absent(study, running, _) {
+    every _, taster in study.tasters {
+      if taster.state is :live(_) and not running.has(taster.session) {
+        is_running(session: taster.session) returned false
+      }
+    }
+  }
+
+  claim if succeeds { Study.release_absent called }
+
   saved = io.read("{folder}/study.json")
   var study = json.decode_saved<Study>(saved) catch _ { fail Problem.damaged_study }
   var running = Set<Size>()
-  for session in study.live_sessions() {
+  live = study.live_sessions()
+  for at, session in live {
+    invariant every found in running { is_running(session: found) returned true }
+    invariant every done in live[..at] {
+      running.has(done) or is_running(session: done) returned false
+    }
+
     if is_running(folder, session) { running.add(session) }
   }
 

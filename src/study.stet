@@ -138,6 +138,14 @@ pub fn Study.arrive(edit self, name: Str, now: Moment) -> Ticket {
 }
 
 pub fn Study.live_sessions(self) -> List<Size> {
+  claim every _, taster in @tasters {
+    if taster.state is :live(_) { result.has(taster.session) }
+  }
+
+  claim every session in result {
+    any _, taster in @tasters { taster.session == session and taster.state is :live(_) }
+  }
+
   @tasters.filter_map((_, taster) => if taster.state is :live(_) { taster.session } else { none })
 }
 

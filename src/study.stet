@@ -80,6 +80,8 @@ fn Study.least_covered_order(self) -> Size {
     coverage(@tasters, result) <= coverage(@tasters, other)
   }
 
+  claim every earlier in 0..result { coverage(@tasters, result) < coverage(@tasters, earlier) }
+
   tasters = @tasters.values()
   counts = List.filled_by(
     @plan.order_count(),
@@ -106,9 +108,22 @@ pub fn Study.arrive(edit self, name: Str, now: Moment) -> Ticket {
     every _, taster in was { taster.session != result.session }
   }
 
+  // The results give the spelling from a taster's first visit, and count their visits.
+  claim if succeeds {
+    @tasters[id].name == (was.get(id)?.name else name)
+      and @tasters[id].attempts == (was.get(id)?.attempts else 0) + 1
+  }
+
   claim if succeeds and not was.has(id) {
     every other in 0..@plan.order_count() {
       coverage(was, @tasters[id].order) <= coverage(was, other)
+    }
+  }
+
+  // A tie goes to the lowest number.
+  claim if succeeds and not was.has(id) {
+    every earlier in 0..@tasters[id].order {
+      coverage(was, @tasters[id].order) < coverage(was, earlier)
     }
   }
 
@@ -185,6 +200,12 @@ pub fn Study.record(edit self, ticket: Ticket, scores: [Int], now: Moment) {
   } else {
     identical(self, old self)
   }
+
+  // A session that has ended is refused, unless this repeats the call that completed it.
+  claim succeeds
+    == (was.get(ticket.key) is some(taster)
+      and taster.session == ticket.session
+      and (taster.state is :live(_) or taster.state == :completed(scores)))
 
   claim if succeeds and scores.size == @plan.products {
     @tasters.has(ticket.key) and @tasters[ticket.key].state == :completed(scores)

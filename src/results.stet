@@ -22,10 +22,29 @@ pub fn ratings(study: Study) -> List<Rating> {
   }
 
   // Each completed session gives a full set.
-  claim result.size == study.tasters.values()
-    .sum(taster => if taster.state is :completed(_) { study.plan.products } else { 0 })
+  claim result.size == scores_in(study, study.tasters.values())
+
+  // Each of their scores has a place of its own, so none is left out or given twice.
+  claim lists_each_score(study, study.tasters.values(), result)
 
   study.tasters.values().flat_map(taster => ratings_by(study, taster))
+}
+
+spec fn scores_in(study: Study, tasters: [Taster]) -> Int {
+  tasters.sum(taster => if taster.state is :completed(_) { study.plan.products } else { 0 })
+}
+
+// A completed session's ratings come in the order of serving, after those of the tasters before it.
+spec fn lists_each_score(study: Study, tasters: [Taster], rated: [Rating]) -> Bool {
+  every at, taster in tasters {
+    every position in 0..study.plan.products {
+      if taster.state is :completed(_) {
+        rated.get(scores_in(study, tasters[..at]) + position) is some(rating)
+          and rating.position == position
+          and is_rating_by(study, taster, rating)
+      }
+    }
+  }
 }
 
 spec fn is_rating_by(study: Study, taster: Taster, rating: Rating) -> Bool {
@@ -33,6 +52,8 @@ spec fn is_rating_by(study: Study, taster: Taster, rating: Rating) -> Bool {
   taster.state is :completed(scores)
     and scores.get(at) == rating.score
     and rating.taster == taster.name
+    and rating.attempt == taster.attempts
+    and rating.order == taster.order
     and taster.order < study.plan.codes.size
     and at < study.plan.products
     and rating.code == study.plan.codes[taster.order][at]

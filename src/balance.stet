@@ -8,6 +8,7 @@ pub data Balance {
 }
 
 pub fn tally(products: ProductCount, ratings: [Rating]) -> Balance {
+  claim is_square(result.positions, products) and is_square(result.predecessors, products)
   claim every product in 0..products {
     every other in 0..products {
       result.positions[product][other]
@@ -21,6 +22,10 @@ pub fn tally(products: ProductCount, ratings: [Rating]) -> Balance {
     positions: count_by(products, ratings, rating => rating.position),
     predecessors: count_by(products, ratings, rating => rating.previous),
   }
+}
+
+spec fn is_square(rows: [List<Int>], size: Int) -> Bool {
+  rows.size == size and every row in rows { row.size == size }
 }
 
 fn count_by(size: Size, ratings: [Rating], column_of: pure fn(Rating) -> Int?) -> List<List<Int>> {
@@ -42,17 +47,44 @@ fn count_by(size: Size, ratings: [Rating], column_of: pure fn(Rating) -> Int?) -
 // The smallest and largest counts in a table. It's balanced when they're equal.
 pub data Spread { fewest: Int, most: Int }
 
-pub fn Balance.position_spread(self) -> Spread { spread_of(@positions.flat_map(row => copy row)) }
+pub fn Balance.position_spread(self) -> Spread {
+  claim every row in @positions {
+    every count in row { result.fewest <= count <= result.most }
+  }
+
+  claim any row in @positions { row.has(result.fewest) }
+  claim any row in @positions { row.has(result.most) }
+
+  spread_of(@positions.flat_map(row => copy row))
+}
 
 // No product follows itself, so those cells are left out.
 pub fn Balance.predecessor_spread(self) -> Spread {
+  claim every product, row in @predecessors {
+    every previous, count in row { previous == product or result.fewest <= count <= result.most }
+  }
+
+  claim has_off_diagonal(@predecessors, result.fewest)
+  claim has_off_diagonal(@predecessors, result.most)
+
   var counts = List<Int>()
   for product, row in @predecessors {
+    invariant every count in counts { has_off_diagonal(@predecessors, count) }
+    invariant every done in 0..product {
+      every previous, count in @predecessors[done] { previous == done or counts.has(count) }
+    }
+
     counts.extend(row[..product])
     counts.extend(row[product + 1..])
   }
 
   spread_of(counts)
+}
+
+spec fn has_off_diagonal(rows: [List<Int>], count: Int) -> Bool {
+  any at, row in rows {
+    any column, cell in row { column != at and cell == count }
+  }
 }
 
 fn spread_of(counts: [Int]) -> Spread {

@@ -3,6 +3,7 @@ import unicode { Align }
 import ./balance { Balance, Spread }
 import ./design
 import ./results { Rating }
+import ./standing { Standing, Verdict }
 import ./study { Study, Taster }
 
 pub fn render(study: Study, names: [Text]) -> Text {
@@ -11,41 +12,21 @@ pub fn render(study: Study, names: [Text]) -> Text {
   tasters = study.tasters.values()
   ratings = results.ratings(study)
   served = balance.tally(study.plan.products, ratings)
-  by_order = List.filled_by(
-    study.plan.order_count(),
-    order => count_heads(tasters.filter(taster => taster.order == order)),
-  )
-  all = count_heads(tasters)
+  progress = standing.assess(study)
+  all = progress.all
 
   var sections: List<Text> = [
     "Tasters: {all.completed} completed, {all.live} live, {all.abandoned} abandoned\n",
     "Scores from 1 to {study.plan.top_score}, in completed sessions\n"
       + means_table(ratings, names),
-    "Orders\n" + orders_table(by_order, names),
+    "Orders\n" + orders_table(progress, names),
     "Times served in each position\n" + positions_table(served, names),
     "Times served straight after each product\n" + predecessors_table(served, names),
     "Imbalance that remains\n" + imbalance_table(served),
-    verdict(by_order),
+    verdict_line(progress.verdict),
   ]
   if all.live + all.abandoned > 0 { sections.push("Unfinished\n" + unfinished_table(tasters)) }
   sections.join("\n")
-}
-
-data Heads { completed: Size, live: Size, abandoned: Size }
-
-fn count_heads(tasters: [Taster]) -> Heads {
-  Heads {
-    completed: tasters.count(taster => taster.state is :completed(_)),
-    live: tasters.count(taster => taster.state is :live(_)),
-    abandoned: tasters.count(taster => taster.state is :abandoned),
-  }
-}
-
-// How many completed sessions each order is behind the most completed one.
-fn shortfalls(by_order: [Heads]) -> List<Int> {
-  completed = by_order.map(heads => heads.completed)
-  most = completed.max() else panic("a design has orders")
-  completed.map(count => most - count)
 }
 
 // Lines up a table whose rows have a label, and then numbers.
@@ -71,17 +52,16 @@ fn means_table(ratings: [Rating], names: [Text]) -> Text {
   number_table(rows)
 }
 
-fn orders_table(by_order: [Heads], names: [Text]) -> Text {
-  short = shortfalls(by_order)
+fn orders_table(progress: Standing, names: [Text]) -> Text {
   var rows: List<List<Text>> = [["Order", "Completed", "Live", "Abandoned", "Short", "Products"]]
-  for order, heads in by_order {
+  for order, heads in progress.by_order {
     products = design.serving_order(names.size, order).map(product => names[product]).join(", ")
     rows.push([
       "{order + 1}",
       "{heads.completed}",
       "{heads.live}",
       "{heads.abandoned}",
-      "{short[order]}",
+      "{progress.shortfalls[order]}",
       products,
     ])
   }
@@ -128,14 +108,12 @@ fn spread_row(label: Str, spread: Spread) -> List<Text> {
   [label, "{spread.fewest}", "{spread.most}", "{spread.most - spread.fewest}"]
 }
 
-fn verdict(by_order: [Heads]) -> Text {
-  if by_order.all(heads => heads.completed == 0) { return "Nobody has finished yet.\n" }
-  needed = shortfalls(by_order).sum()
-  if needed == 0 {
-    return "Balanced: every order has been completed equally often.\n"
+fn verdict_line(verdict: Verdict) -> Text {
+  match verdict {
+    :nobody_finished => "Nobody has finished yet.\n"
+    :balanced => "Balanced: every order has been completed equally often.\n"
+    :needs(sessions) => "Evening out the orders takes {sessions.with_noun("more completed session", "more completed sessions")}.\n"
   }
-
-  "Evening out the orders takes {needed.with_noun("more completed session", "more completed sessions")}.\n"
 }
 
 fn unfinished_table(tasters: [Taster]) -> Text {

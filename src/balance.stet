@@ -24,7 +24,7 @@ pub fn tally(products: ProductCount, ratings: [Rating]) -> Balance {
   }
 }
 
-spec fn is_square(rows: [List<Int>], size: Int) -> Bool {
+pub spec fn is_square(rows: [List<Int>], size: Int) -> Bool {
   rows.size == size and every row in rows { row.size == size }
 }
 

@@ -45,7 +45,7 @@ pub fn serving_order(products: ProductCount, order: Int) -> List<Int> {
 }
 
 // How often a full set of orders has each product in a position, and each pair of neighbors.
-spec fn repeats(products: Int) -> Int {
+pub spec fn repeats(products: Int) -> Int {
   if products % 2 == 0 { 1 } else { 2 }
 }
 
@@ -70,7 +70,7 @@ pub proof fn positions_are_balanced(products: ProductCount, product: Int, positi
   )
 }
 
-spec fn serves(products: ProductCount, order: Int, position: Int, product: Int) -> Bool {
+pub spec fn serves(products: ProductCount, order: Int, position: Int, product: Int) -> Bool {
   0 <= order < order_count(products)
     and 0 <= position < products
     and product_at(products, order, position) == product
@@ -136,7 +136,7 @@ pub proof fn predecessors_are_balanced(products: ProductCount, earlier: Int, lat
   count_of_two(order_count(products), a, b, order => has_neighbors(products, order, earlier, later))
 }
 
-spec fn has_neighbors(products: ProductCount, order: Int, earlier: Int, later: Int) -> Bool {
+pub spec fn has_neighbors(products: ProductCount, order: Int, earlier: Int, later: Int) -> Bool {
   any at in 1..products {
     serves(products, order, at - 1, earlier) and serves(products, order, at, later)
   }

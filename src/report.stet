@@ -11,7 +11,6 @@ pub fn render(study: Study, names: [Text]) -> Text {
 
   tasters = study.tasters.values()
   ratings = results.ratings(study)
-  served = balance.tally(study.plan.products, ratings)
   progress = standing.assess(study)
   all = progress.all
 
@@ -20,9 +19,9 @@ pub fn render(study: Study, names: [Text]) -> Text {
     "Scores from 1 to {study.plan.top_score}, in completed sessions\n"
       + means_table(ratings, names),
     "Orders\n" + orders_table(progress, names),
-    "Times served in each position\n" + positions_table(served, names),
-    "Times served straight after each product\n" + predecessors_table(served, names),
-    "Imbalance that remains\n" + imbalance_table(served),
+    "Times served in each position\n" + positions_table(progress.served, names),
+    "Times served straight after each product\n" + predecessors_table(progress.served, names),
+    "Imbalance that remains\n" + imbalance_table(progress),
     verdict_line(progress.verdict),
   ]
   if all.live + all.abandoned > 0 { sections.push("Unfinished\n" + unfinished_table(tasters)) }
@@ -96,11 +95,11 @@ fn product_table(names: [Text], headings: [Text], cell: fn(Int, Int) -> Text) ->
   number_table(rows)
 }
 
-fn imbalance_table(served: Balance) -> Text {
+fn imbalance_table(progress: Standing) -> Text {
   number_table([
     ["Table", "Fewest", "Most", "Gap"],
-    spread_row("Positions", served.position_spread()),
-    spread_row("Predecessors", served.predecessor_spread()),
+    spread_row("Positions", progress.position_spread),
+    spread_row("Predecessors", progress.predecessor_spread),
   ])
 }
 

@@ -1,6 +1,6 @@
 // The scores of the completed sessions. All that the leader is told about products comes from here.
 import csv
-import ./design
+import ./design { ProductCount }
 import ./study { Study, Taster }
 
 // One scored sample. `previous` is the product that was tasted just before it.
@@ -27,7 +27,34 @@ pub fn ratings(study: Study) -> List<Rating> {
   // Each of their scores has a place of its own, so none is left out or given twice.
   claim lists_each_score(study, study.tasters.values(), result)
 
-  study.tasters.values().flat_map(taster => ratings_by(study, taster))
+  claim counts_sessions(study.plan.products, study.tasters.values(), result)
+
+  tasters = study.tasters.values()
+  var rated = List<Rating>()
+  for at, taster in tasters {
+    invariant counts_sessions(study.plan.products, tasters[..at], rated)
+
+    rated.append(ratings_by(study, taster))
+  }
+
+  rated
+}
+
+// There's a rating with a product in a position, or after another product, for each completed
+// session that was served it that way.
+pub spec fn counts_sessions(products: ProductCount, tasters: [Taster], rated: [Rating]) -> Bool {
+  every product in 0..products {
+    every other in 0..products {
+      rated.count(rating => rating.product == product and rating.position == other)
+          == completed_with(tasters, order => design.serves(products, order, other, product))
+        and rated.count(rating => rating.product == product and rating.previous == other)
+          == completed_with(tasters, order => design.has_neighbors(products, order, other, product))
+    }
+  }
+}
+
+pub spec fn completed_with(tasters: [Taster], is_wanted: fn(Int) -> Bool) -> Int {
+  tasters.count(taster => taster.state is :completed(_) and is_wanted(taster.order))
 }
 
 spec fn scores_in(study: Study, tasters: [Taster]) -> Int {
@@ -66,9 +93,14 @@ spec fn is_rating_by(study: Study, taster: Taster, rating: Rating) -> Bool {
 }
 
 fn ratings_by(study: Study, taster: Taster) -> List<Rating> {
+  spec products = study.plan.products
+  proved require taster.order < study.plan.codes.size
+  proved require if taster.state is :completed(scores) { scores.size == products }
+  claim counts_sessions(products, [taster], result)
+
   :completed(scores) = taster.state else return []
   served = design.serving_order(study.plan.products, taster.order)
-  List.filled_by(scores.size, position => Rating {
+  rated = List.filled_by(scores.size, position => Rating {
     taster: taster.name,
     attempt: taster.attempts,
     order: taster.order,
@@ -78,6 +110,34 @@ fn ratings_by(study: Study, taster: Taster) -> List<Rating> {
     previous: if position == 0 { none } else { served[position - 1] },
     score: scores[position],
   })
+
+  prove every product in 0..products {
+    every other in 0..products {
+      rated.count(rating => rating.product == product and rating.position == other)
+        == Int(design.serves(products, taster.order, other, product))
+    }
+  } by {
+    count_of_unique(rated, rating => rating.product == product and rating.position == other)
+  }
+
+  prove every product in 0..products {
+    every other in 0..products {
+      rated.count(rating => rating.product == product and rating.previous == other)
+        == Int(design.has_neighbors(products, taster.order, other, product))
+    }
+  } by {
+    count_of_unique(rated, rating => rating.product == product and rating.previous == other)
+  }
+
+  rated
+}
+
+proof fn count_of_unique(rated: [Rating], holds: fn(Rating) -> Bool) {
+  require every j in 0..rated.size {
+    every i in 0..j { not (holds(rated[i]) and holds(rated[j])) }
+  }
+
+  claim rated.count(holds) == Int(any rating in rated { holds(rating) })
 }
 
 // Tasters type their own IDs, so this is written in a way that a spreadsheet won't run.

@@ -36,6 +36,11 @@ pub fn run(path: Path, taster: TasterId?) -> u8 {
 }
 
 fn serve(path: Path, taster: TasterId?) {
+  // A taster is only told that their scores are saved once a full set of them has been.
+  claim before confirm_saved {
+    any record_patiently(_, seat, scores) returned _ { scores.size == seat.plan.products }
+  }
+
   name = taster else ask_for_id()
   seat = folder.take_seat(path, unicode.trim(name))
   io.write_stdout(greeting(seat))
@@ -46,13 +51,15 @@ fn serve(path: Path, taster: TasterId?) {
     record_patiently(path, seat, scores)
   }
 
-  io.write_stdout("\nYour scores are saved. Thank you!\n")
+  confirm_saved()
 }
+
+fn confirm_saved() { io.write_stdout("\nYour scores are saved. Thank you!\n") }
 
 // A failing disk shouldn't cost a taster their sitting, so this tries for as long as the session
 // could still be live.
 fn record_patiently(path: Path, seat: Seat, scores: [Int]) {
-  claim if succeeds { folder.record(scores: scores) returned _ }
+  claim if succeeds { folder.record(seat: seat, scores: scores) returned _ }
 
   deadline = Clock.monotonic() + seat.plan.idle_limit
   var has_warned = false

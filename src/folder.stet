@@ -31,7 +31,7 @@ Key is Json { is_saved = true }
 pub fn create(folder: Path, study: Study, names: [Text]) {
   io.make_folders(folder)
   _lock = lock_to_write(folder)
-  if io.exists("{folder}/study.json") { fail Problem.has_study }
+  if has_study(folder) { fail Problem.has_study }
   key = Key { study_id: study.plan.id, products: names }
   io.save_private("{folder}/study-key.json", json.pretty(json.encode(key)))
   save(folder, study)
@@ -44,8 +44,19 @@ pub fn read_study(folder: Path) -> Study {
 
 // A booth's place in the study. Dropping it abandons the session, unless that's been completed.
 pub type Seat { pub readonly plan: Plan, pub readonly ticket: Ticket, _lock: io.File }
+  claim @ticket.codes.size == @plan.products
 
 pub fn take_seat(folder: Path, name: Str) -> Seat {
+  // The seat has the codes of the order that was saved for this taster.
+  claim if succeeds {
+    any save(_, saved) returned _ {
+      saved.plan == result.plan
+        and saved.tasters.get(result.ticket.key) is some(taster)
+        and taster.session == result.ticket.session
+        and saved.plan.codes[taster.order] == result.ticket.codes
+    }
+  }
+
   change(folder, (edit study, now) => {
     ticket = study.arrive(name, now)
 
@@ -58,6 +69,13 @@ pub fn take_seat(folder: Path, name: Str) -> Seat {
 }
 
 pub fn record(folder: Path, seat: Seat, scores: [Int]) {
+  // A full set of scores is saved as this taster's, in the study that they sat down to.
+  claim if succeeds and scores.size == seat.plan.products {
+    any save(_, saved) returned _ {
+      saved.plan == seat.plan and saved.tasters.get(seat.ticket.key)?.state == :completed(scores)
+    }
+  }
+
   change(folder, (edit study, now) => {
     if study.plan != seat.plan { fail Problem.replaced_study }
 
@@ -122,8 +140,10 @@ fn lock_to_read(folder: Path) -> io.File {
 }
 
 fn check_has_study(folder: Path) {
-  if not io.exists("{folder}/study.json") { fail Problem.no_study }
+  if not has_study(folder) { fail Problem.no_study }
 }
+
+fn has_study(folder: Path) -> Bool { io.exists("{folder}/study.json") }
 
 // Loads the study, and abandons the sessions of those who've left since it was saved.
 fn load_as_of(folder: Path, now: Moment) -> Study {

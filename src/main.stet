@@ -7,6 +7,16 @@ import ./booth
 import ./folder
 import ./leader
 import ./plan { IdleLimit, TopScore }
+import ./study { carries_on }
+
+// Whatever a command saves keeps the orders, codes and completed sessions of the study that it
+// loaded, and revives no abandoned session. Only a folder that has no study gets a fresh one.
+claim before folder.save(_, now) {
+  (last folder.load_as_of returned was and carries_on(was, now))
+    or last folder.has_study returned false
+}
+
+claim never uses io.save except [folder.save, io.save_private]
 
 // Gives tasters at independent booths balanced serving orders.
 type Command =

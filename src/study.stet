@@ -34,6 +34,14 @@ pub type Study {
 
 pub Study is Json { is_saved = true }
 
+// What a saved study may be replaced by.
+pub spec fn carries_on(was: Study, now: Study) -> Bool {
+  now.plan == was.plan
+    and keeps_orders(was.tasters, now.tasters)
+    and keeps_completed(was.tasters, now.tasters)
+    and revives_nothing(was.tasters, now.tasters)
+}
+
 spec fn keeps_orders(was: Map<Text, Taster>, now: Map<Text, Taster>) -> Bool {
   every key, taster in was { now.has(key) and now[key].order == taster.order }
 }

@@ -60,8 +60,11 @@ pub fn take_seat(folder: Path, name: Str) -> Seat {
   change(folder, (edit study, now) => {
     ticket = study.arrive(name, now)
 
-    // This is locked before the session is saved, so that nobody finds it live and unlocked.
+    // A booth from a study that this one replaced may still hold a file with the same number.
     io.make_folders("{folder}/study-sessions", durable: false)
+    io.remove(session_file(folder, ticket.session), durable: false)
+
+    // This is locked before the session is saved, so that nobody finds it live and unlocked.
     file = io.open_to_write(session_file(folder, ticket.session), durable: false)
     file.lock(lock_wait)
     Seat { plan: study.plan, ticket, _lock: file }

@@ -286,6 +286,24 @@ test "a booth doesn't put its scores in a study that replaced its own" with scen
   })
 }
 
+test "a booth that's left over from a replaced study doesn't hold up the new one" with scenarios {
+  with_study("Oat Soy", () => {
+    stale = sit_down("Ann")
+    remove_file("s/study.json")
+    expect run_command("init s Rice Pea").exit_code == 0
+
+    // This has the same taster, session number and size as the stale one.
+    fresh = sit_down("Ann")
+    stale.type_text("1\n1\n")
+    expect stale.wait_for_exit(5s) == 1
+    fresh.type_text("8\n9\n")
+    expect fresh.wait_for_exit(5s) == 0
+    codes = codes_of(1)
+    expect run_command("scores s").stdout
+      == "{scores_header}Ann,1,1,1,{codes[0]},Rice,,8\nAnn,1,1,2,{codes[1]},Pea,Rice,9\n"
+  })
+}
+
 const scores_header = "taster,attempt,order,position,code,product,previous,score\n"
 
 test "the scores have completed sessions only, with nothing from an earlier attempt"

@@ -528,7 +528,7 @@ fn Model.covering(self, order: Int) -> Int {
   @panel.count((_, one) => one.order == order and (one.booth is not none or one.scores.size > 0))
 }
 
-fn Model.arrive(edit self, person: Person) {
+fn Model.arrive(edit self, person: Int) {
   known = copy @panel.get(person)
   if known is some(one) and (one.booth is not none or one.scores.size > 0) {
     expect run_command("booth s T{person}", input: "1\n1\n1\n").exit_code == 1
@@ -546,7 +546,7 @@ fn Model.arrive(edit self, person: Person) {
   @panel[person] = Panelist { order, attempt: (known?.attempt else 0) + 1, scores: [], booth }
 }
 
-fn Model.score(edit self, person: Person, mark: Mark) {
+fn Model.score(edit self, person: Int, mark: Mark) {
   edit one = @panel.get(person) else return
   booth = one.booth else return
   booth.type_text("{mark}\n")
@@ -578,6 +578,117 @@ fn Model.expected_scores(self) -> Text {
   rows
 }
 
+// The lines of the report, with single spaces. It's worked out from the kitchen's sheet.
+fn Model.expected_report(self, names: [Text]) -> List<Text> {
+  served = List.filled_by(@orders.size, order => products_of(order + 1))
+  panel = @panel.values()
+  done = panel.filter(one => one.scores.size == @products)
+  live = panel.filter(one => one.booth is not none)
+  gone = panel.filter(one => one.booth is none and one.scores.is_empty())
+  var lines: List<Text> = [
+    "Tasters: {done.size} completed, {live.size} live, {gone.size} abandoned",
+    "Scores from 1 to 9, in completed sessions",
+    "Product Scores Mean",
+  ]
+  for name in names {
+    total = done.sum(one => one.scores[place_of(name, served[one.order])])
+    lines.push("{name} {done.size} {mean_text(total, done.size)}")
+  }
+
+  lines.extend(["Orders", "Order Completed Live Abandoned Short Products"])
+  counts = List.filled_by(served.size, order => done.count(one => one.order == order))
+  most = counts.sorted()[counts.size - 1]
+  for order, count in counts {
+    others = [live, gone].map(group => group.count(one => one.order == order))
+    lines.push("{order + 1} {count} {spaced(others)} {most - count} {served[order].join(", ")}")
+  }
+
+  lines.extend(expected_tables(names, done.map(one => copy served[one.order])))
+  needed = most * counts.size - done.size
+  lines.push(match needed {
+    0 if done.is_empty() => "Nobody has finished yet."
+    0 => "Balanced: every order has been completed equally often."
+    1 => "Evening out the orders takes 1 more completed session."
+    else => "Evening out the orders takes {needed} more completed sessions."
+  })
+
+  if done.size < panel.size { lines.extend(["Unfinished", "Taster Order Session"]) }
+  for person, one in @panel {
+    state = if one.booth is none { "abandoned" } else { "live" }
+    if one.scores.size < @products { lines.push("T{person} {one.order + 1} {state}") }
+  }
+
+  lines
+}
+
+// Each tray has the products of one completed session, in the order of serving.
+fn expected_tables(names: [Text], trays: [List<Text>]) -> List<Text> {
+  var positions = List<Int>(), neighbors = List<Int>()
+  var lines: List<Text> = [
+    "Times served in each position",
+    "Product {spaced(List.filled_by(names.size, at => at + 1))}",
+  ]
+  for name in names {
+    row = List.filled_by(names.size, at => trays.count(tray => tray[at] == name))
+    lines.push("{name} {spaced(row)}")
+    positions.extend(row)
+  }
+
+  lines.push("Times served straight after each product")
+  lines.push("Product after {names.join(" after ")}")
+  for name in names {
+    var row = copy name
+    for earlier in names {
+      count = trays.count(tray => place_of(name, tray) == place_of(earlier, tray) + 1)
+      row.add(if earlier == name { " -" } else { " {count}" })
+      if earlier != name { neighbors.push(count) }
+    }
+
+    lines.push(row)
+  }
+
+  lines.extend(["Imbalance that remains", "Table Fewest Most Gap"])
+  for (label, cells) in [("Positions", positions.sorted()), ("Predecessors", neighbors.sorted())] {
+    (fewest, most) = (cells[0], cells[cells.size - 1])
+    lines.push("{label} {fewest} {most} {most - fewest}")
+  }
+
+  lines
+}
+
+fn place_of(name: Text, tray: [Text]) -> Int { tray.find(name) else panic("a tray has them all") }
+
+fn spaced(numbers: [Int]) -> Text { numbers.map(number => "{number}").join(" ") }
+
+fn mean_text(total: Int, count: Int) -> Text {
+  if count == 0 { return "-" }
+  hundredths = (200 * total + count) / (2 * count)
+  "{hundredths / 100}.{(hundredths % 100).zero_pad(2)}"
+}
+
+fn Model.check_results(self, names: Str) {
+  expect run_command("scores s").stdout == @expected_scores()
+
+  report = run_command("report s").stdout
+  lines = report.lines().map(line => line.words().list().join(" "))
+  expect lines.filter(line => not line.is_empty())
+    == @expected_report(names.words().map(name => copy name))
+}
+
+test "the results match the model after each taster of two full rounds" with scenarios {
+  (names, products, orders) = each(("Oat Soy Rice", 3, 6), ("Oat Soy Rice Pea", 4, 4))
+  with_study(names, () => {
+    var model = Model { products, orders: List.filled_by(orders, order => codes_of(order + 1)) }
+    for person in 0..2 * orders {
+      model.arrive(person)
+
+      // These scores are odd, so no mean is halfway between two that can be printed.
+      for at in 0..products { model.score(person, 1 + 2 * ((person * person + at) % 5)) }
+      model.check_results(names)
+    }
+  })
+}
+
 test "any day at the booths matches a model of the spec" (day: Day, has_three: Bool)
     with scenarios {
   (names, products, orders) = if has_three { ("Oat Soy Rice", 3, 6) } else { ("Oat Soy", 2, 2) }
@@ -598,11 +709,6 @@ test "any day at the booths matches a model of the spec" (day: Day, has_three: B
       }
     }
 
-    completed = model.panel.count((_, one) => one.scores.size == products)
-    live = model.panel.count((_, one) => one.booth is not none)
-    abandoned = model.panel.size - completed - live
-    expect run_command("scores s").stdout == model.expected_scores()
-    expect run_command("report s").stdout.lines()[0]
-      == "Tasters: {completed} completed, {live} live, {abandoned} abandoned"
+    model.check_results(names)
   })
 }

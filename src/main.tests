@@ -245,7 +245,9 @@ test "however a taster leaves, their order is refilled, and is theirs if they re
 
     leave(ann, way)
     expect taste("Cy", "5 5 5 5") == codes_of(1)
-    expect taste("Ann", "9 9 9 9") == codes_of(1)
+    back = run_command("booth s Ann", input: "9\n9\n9\n9\n")
+    expect back.exit_code == 0 and codes_shown(back.stdout) == codes_of(1)
+    expect back.stdout.starts_with("Welcome back. Please start again from the first sample.\n")
     expect taste("Di", "5 5 5 5") == codes_of(3)
   })
 }
@@ -259,6 +261,49 @@ test "a slow taster is live for as long as the scores keep coming" with scenario
     expect taste("Bob", "5 5") == codes_of(2)
     ann.type_text("2\n")
     expect ann.wait_for_exit(5s) == 0
+  })
+}
+
+test "answers that aren't scores don't restart the idle limit, which is 10 minutes" with scenarios {
+  with_study("Oat Soy", () => {
+    ann = sit_down("Ann")
+    for _ in 0..3 {
+      wait(199s)
+      ann.type_text("nice\n")
+    }
+
+    expect ann.exit_code() is none
+    expect run_command("report s").stdout.starts_with("Tasters: 0 completed, 1 live,")
+    expect ann.wait_for_exit(5s) == 1 and ann.stderr().contains("No score came in time")
+  })
+}
+
+test "a session that's abandoned under its booth can't be finished there" with scenarios {
+  with_study("Oat Soy", () => {
+    ann = sit_down("Ann")
+    ann.type_text("1\n")
+    wait_for_sample(ann, 2)
+    scenarios.move_clock(11m)
+    ann.type_text("2\n")
+    expect ann.wait_for_exit(5s) == 1 and not ann.stdout().contains("saved")
+    expect ann.stderr()
+      == "This session has ended, and its scores won't be used. You can start again.\n"
+    expect run_command("scores s").stdout == scores_header
+  })
+}
+
+test "only the key has the names, and no file has an unfinished session's scores" with scenarios {
+  with_study("Oatmeal Soybean --scale 99999999", () => {
+    _ = taste("Ann", "1 87654321")
+    bob = sit_down("Bob")
+    bob.type_text("76543218\n")
+    wait_for_sample(bob, 2)
+    expect scenarios.count_files_containing("87654321") == 1
+    expect scenarios.count_writes_containing("76543218") == 0
+    for name in ["Oatmeal", "Soybean"] {
+      expect scenarios.count_files_containing(name) == 1
+      expect contents_of("s/study-key.json").contains(name)
+    }
   })
 }
 
@@ -426,6 +471,78 @@ test "a booth gives up on a full disk at the idle limit" with scenarios {
     ann.type_text("7\n")
     expect ann.wait_for_exit(65s) == 1
     expect run_command("report s").stdout.starts_with("Tasters: 0 completed, 0 live, 1 abandoned\n")
+  })
+}
+
+// Starts a booth that hangs with the study's lock, as it looks for the booth of a taster who's
+// live.
+fn jam_the_lock() -> HostProcess {
+  set_disk_fault(:stalled("s/study-sessions"))
+  stuck = start_command("booth s Stuck")
+  wait(1s)
+  stuck
+}
+
+test "a command gives up on a stuck lock after 30 seconds, and works once it's free"
+    with scenarios {
+  command = each("report s", "booth s Ann", "init s Rice Pea")
+  with_study("Oat Soy", () => {
+    _ = sit_down("Bob")
+    stuck = jam_the_lock()
+    waiting = start_command(command)
+    expect waiting.wait_for_exit(29s) is none
+    expect waiting.wait_for_exit(2s) == 1 and waiting.stderr().contains("busy")
+    expect waiting.stdout() == ""
+
+    stuck.signal(:kill)
+    set_disk_fault(:ok)
+    expect taste("Ann", "1 2") == codes_of(2)
+  })
+}
+
+test "a booth that can't get the lock keeps trying until the idle limit" with scenarios {
+  with_study("Oat Soy --idle 2m", () => {
+    ann = sit_down("Ann")
+    ann.type_text("7\n")
+    wait_for_sample(ann, 2)
+    stuck = jam_the_lock()
+    ann.type_text("3\n")
+    expect ann.wait_for_exit(2m) is none
+    expect ann.wait_for_exit(31s) == 1 and not ann.stdout().contains("saved")
+    expect ann.stderr()
+      == "Still trying to save. Please call the panel leader: it's busy.\n"
+        + "Please call the panel leader: it's busy.\n"
+
+    stuck.signal(:kill)
+    set_disk_fault(:ok)
+    expect run_command("scores s").stdout == scores_header
+  })
+}
+
+test "tasters who finish at the same moment all have their scores kept" with scenarios {
+  with_study("Oat Soy", () => {
+    booths = List.filled_by(3, number => sit_down("T{number}"))
+    codes = simulate(only: [], () => tasks.map_index(3, number => {
+      booths[number].type_text("{number + 1}\n{number + 5}\n")
+      booths[number].wait_for_exit(5m)
+    }))
+
+    expect codes == [0, 0, 0]
+    rows = run_command("scores s").stdout
+    expect rows.lines()[1..].map(row => "{row.cut(',').0}:{row.last_bytes(1)}")
+      == ["T0:1", "T0:5", "T1:2", "T1:6", "T2:3", "T2:7"]
+  })
+}
+
+test "one taster who arrives at two booths at the same moment is seated at one" with scenarios {
+  with_study("Oat Soy", () => {
+    seated = simulate(only: [], () => tasks.map_index(2, _ => {
+      booth = start_command("booth s Ann")
+      expect becomes_true(5m, () => booth.stdout().contains("Sample 1") or booth.exit_code() == 1)
+      booth.stderr()
+    }))
+
+    expect seated.sorted() == ["", "That ID is in use at another booth.\n"]
   })
 }
 

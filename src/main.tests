@@ -46,6 +46,19 @@ test "init makes a study, and the sheet lists its orders" with scenarios {
   })
 }
 
+test "init draws fresh codes, and none is a number in a name" with scenarios {
+  with_study("Oat Soy", () => {
+    expect run_command("init t Oat Soy").exit_code == 0
+    expect run_command("sheet t").stdout != run_command("sheet s").stdout
+  })
+
+  // This name uses up all but 100 to 103.
+  taken = List.filled_by(896, at => "{104 + at}").join("/")
+  with_study("Plain {taken}", () => {
+    expect (codes_of(1) + codes_of(2)).sorted() == ["100", "101", "102", "103"]
+  })
+}
+
 test "init refuses what can't be a study" with scenarios {
   arguments = each("", "Oat", "Oat OAT", "Oat ' '", "Oat Soy --scale 1", "Oat Soy --idle 0s")
   with_machine(() => {
@@ -252,6 +265,23 @@ test "however a taster leaves, their order is refilled, and is theirs if they re
   })
 }
 
+test "a capital Q leaves too" with scenarios {
+  with_study("Oat Soy", () => {
+    expect run_command("booth s Ann", input: "Q\n1\n2\n").exit_code == 1
+    expect run_command("scores s").stdout == scores_header
+  })
+}
+
+test "a taster isn't abandoned because their booth couldn't be looked for" with scenarios {
+  with_machine(() => {
+    write_file("s/study.json", first_study)  // Bob is live in it.
+    write_file("s/study-key.json", first_key)
+    write_file("s/study-sessions", "not a folder")
+    report = run_command("report s")
+    expect report.exit_code == 1 and report.stdout == "" and report.stderr.contains("1.lock")
+  })
+}
+
 test "a slow taster is live for as long as the scores keep coming" with scenarios {
   with_study("Oat Soy --idle 1m", () => {
     ann = sit_down("Ann")
@@ -367,6 +397,13 @@ test "the scores have completed sessions only, with nothing from an earlier atte
       == scores_header
         + "Ann,2,1,1,{ann[0]},Oat,,8\nAnn,2,1,2,{ann[1]},Soy,Oat,9\n"
         + "Di,1,2,1,{di[0]},Soy,,4\nDi,1,2,2,{di[1]},Oat,Soy,5\n"
+  })
+}
+
+test "the scores leave out the spaces around a taster's ID" with scenarios {
+  with_study("Oat Soy", () => {
+    _ = taste("' Ann '", "1 2")
+    expect run_command("scores s").stdout.lines()[1].starts_with("Ann,1,")
   })
 }
 

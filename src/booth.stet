@@ -19,6 +19,8 @@ table Departure | message: Str {
 
 // Returns the exit code, which is 0 only if the session was completed and saved.
 pub fn run(path: Path, taster: TasterId?) -> u8 {
+  claim never uses folder.load_key
+
   serve(path, taster) catch failure {
     message: Text = match failure {
       Departure(departure) => "\n{departure.message}"  // The prompt's line is still open.

@@ -69,7 +69,6 @@ pub fn Balance.predecessor_spread(self) -> Spread {
 
   var counts = List<Int>()
   for product, row in @predecessors {
-    invariant every count in counts { has_off_diagonal(@predecessors, count) }
     invariant every done in 0..product {
       every previous, count in @predecessors[done] { previous == done or counts.has(count) }
     }

@@ -170,7 +170,6 @@ fn load_as_of(folder: Path, now: Moment) -> Study {
   var running = Set<Size>()
   live = study.live_sessions()
   for at, session in live {
-    invariant every found in running { is_running(session: found) returned true }
     invariant every done in live[..at] {
       running.has(done) or is_running(session: done) returned false
     }

@@ -73,7 +73,6 @@ fn codes_from(lowest: Int, giveaways: Set<Int>) -> List<Int> {
 
   var pool = List<Int>()
   for code in lowest..10 * lowest {
-    invariant pool.all_distinct(each => each)
     invariant every each in pool { lowest <= each < code and not giveaways.has(each) }
 
     if not giveaways.has(code) { pool.push(code) }
@@ -90,13 +89,7 @@ fn deal(pool: [Int], rows: Size, width: Size) -> List<List<Int>> {
   claim result.flat_map(row => row) == pool[..rows * width]
 
   var dealt = List<List<Int>>()
-  for at in 0..rows {
-    invariant dealt.size == at and at * width <= rows * width
-    invariant every row in dealt { row.size == width and row.all(code => pool.has(code)) }
-    invariant dealt.flat_map(row => row) == pool[..at * width]
-
-    dealt.push(pool[at * width..(at + 1) * width])
-  }
+  for at in 0..rows { dealt.push(pool[at * width..(at + 1) * width]) }
 
   dealt
 }

@@ -42,23 +42,45 @@ clocks that agree. Neither of those setups has been tested.
 
 ## How sure it is
 
-**Proved**
+**Proved,** with where each proof stops
 - For any number of products, no order serves one twice, and a full set of orders has each product
   equally often in each position and straight after each other product.
-- A new taster gets an order with the fewest completed and live sessions.
-- No change to a study alters a taster's order or codes, or a completed session.
-- A live session is abandoned exactly when its booth was found to be gone or its idle limit has
-  passed. It then can't be revived, and scores sent for it change nothing.
-- Each score in the results is from a completed session, and has the code, product and predecessor of
-  its place in that taster's order. The position and predecessor tables count those results exactly.
+- A new study's codes are all different, and none is a number that was found in a product's name.
+  Finding those numbers is only tested.
+- A new taster gets an order with the fewest completed and live sessions, and the lowest-numbered of
+  those. That simultaneous arrivals see each other is only tested.
+- No command saves a study that alters a taster's order or codes, or a completed session, from those
+  of the study that it loaded. A booth is given the codes of its taster's saved order.
+- The booth of every live session is looked for when a study is loaded. The session is abandoned
+  exactly when its booth wasn't found or its idle limit has passed. It then can't be revived, and
+  scores sent for it are refused. Finding a booth by its lock is only tested.
+- A booth only confirms that the scores are saved after it has saved a study that has a full set as
+  that taster's. That they're the ones typed, and that a save lasts, are only tested.
+- The results have each score of each completed session once, and nothing else. Each has its taster,
+  attempt and order, and the code, product and predecessor of its place in that order.
+- The names come from a key that has the study's ID. Studies from before there were IDs can't be told
+  from each other, and a key that's edited by hand is believed.
+- The report's counts of tasters are exact, and so are its tables of what the completed sessions were
+  served. Each gap's ends are its table's smallest and largest counts, and the shortfalls are the
+  least that would level the orders.
+- The verdict is "Balanced" exactly when every order has been completed equally often and at least
+  once, and then neither table has a gap.
 
-**Enforced by the build:** only the leader's commands can call the function that reads the names.
+The proofs about the results and the report stop at the numbers. Printing them is only tested, and so
+is the subtraction that gives a gap from its ends.
 
-**Only tested**
-- The locks: that simultaneous arrivals see each other, and that a booth which has ended is noticed.
-- That saved scores survive kills, power cuts and a failing disk, and are counted once.
-- That codes are all different, and that what a booth shows has the right codes and no names.
-- The means, the gaps and shortfalls, and the text of the sheet, the report and the CSV.
+**Enforced by the build:** only the leader's commands can call the function that gives the names, and
+nothing that a booth calls reaches the one that loads the key.
 
-**Checked at run time:** a study file that's read has to have valid orders, and a full set of scores
-within the scale for each completed session. A damaged one is reported, and never overwritten.
+**Only tested,** as well
+- That saved scores survive kills, power cuts and a failing disk, and are counted once when booths
+  save at the same moment.
+- That what a booth shows has the right codes and no names, and that the names and an unfinished
+  session's scores stay out of the shared files.
+- The booth's idle timer, its retries, and the wait for the study's lock.
+- The means, and the text of the sheet, the report and the CSV. The report and the CSV are compared
+  with a model over generated days at the booths.
+
+**Checked at run time:** a study file that's read has to have a code for every cup and none twice, an
+idle limit of at least a second, valid orders, and a full set of scores within the scale for each
+completed session. A damaged one is reported, and never overwritten.

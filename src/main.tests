@@ -381,6 +381,12 @@ test "a booth that's left over from a replaced study doesn't hold up the new one
 
 const scores_header = "taster,attempt,order,position,code,product,previous,score\n"
 
+// Each row of the CSV, as its taster and its one-digit score.
+fn saved_scores() -> List<Text> {
+  rows = run_command("scores s").stdout
+  rows.lines()[1..].map(row => "{row.cut(',').0}:{row.last_bytes(1)}")
+}
+
 test "the scores have completed sessions only, with nothing from an earlier attempt"
     with scenarios {
   with_study("Oat Soy", () => {
@@ -501,6 +507,24 @@ test "a booth waits out a failing disk, and the scores count once" with scenario
   })
 }
 
+test "a score that's typed again during a slow save isn't given to the next sample" with scenarios {
+  with_study("Oat Soy", () => {
+    ann = start_command("booth s Ann", has_terminal: true)
+    wait_for_sample(ann, 1)
+    set_disk_fault(:stalled("s/study.lock"))
+    for _ in 0..2 {
+      ann.type_text("7\r")
+      wait(5s)
+    }
+
+    set_disk_fault(:ok)
+    wait_for_sample(ann, 2)
+    ann.type_text("3\r")
+    expect ann.wait_for_exit(5s) == 0
+    expect saved_scores() == ["Ann:7", "Ann:3"]
+  })
+}
+
 test "a booth gives up on a full disk at the idle limit" with scenarios {
   with_study("Oat Soy --idle 1m", () => {
     ann = sit_down("Ann")
@@ -565,9 +589,7 @@ test "tasters who finish at the same moment all have their scores kept" with sce
     }))
 
     expect codes == [0, 0, 0]
-    rows = run_command("scores s").stdout
-    expect rows.lines()[1..].map(row => "{row.cut(',').0}:{row.last_bytes(1)}")
-      == ["T0:1", "T0:5", "T1:2", "T1:6", "T2:3", "T2:7"]
+    expect saved_scores() == ["T0:1", "T0:5", "T1:2", "T1:6", "T2:3", "T2:7"]
   })
 }
 

@@ -525,6 +525,44 @@ test "a score that's typed again during a slow save isn't given to the next samp
   })
 }
 
+// What someone may type at a booth that isn't asking for anything.
+type Stray = score(Mark) | half_typed(Mark) | enter | q
+
+data Turn { strays: List<Stray>, score: Mark, is_disk_full: Bool } where strays.size <= 4
+
+fn Stray.keys(self) -> Text {
+  match self {
+    :score(mark) => "{mark}\r"
+    :half_typed(mark) => "{mark}"
+    :enter => "\r"
+    :q => "q\r"
+  }
+}
+
+test "on a terminal, each sample gets the score that was typed while it was asked for" (
+  turns: [Turn; 3],
+) with scenarios {
+  with_study("Oat Soy Rice", () => {
+    set_disk_fault(:stalled("s/study.lock"))
+    ann = start_command("booth s Ann", has_terminal: true)
+    for at, turn in turns {
+      for stray in turn.strays {
+        wait(1s)
+        ann.type_text(stray.keys())
+      }
+
+      set_disk_fault(:ok)
+      wait_for_sample(ann, at + 1)
+      set_disk_fault(if turn.is_disk_full { :full } else { :stalled("s/study.lock") })
+      ann.type_text("{turn.score}\r")
+    }
+
+    set_disk_fault(:ok)
+    expect ann.wait_for_exit(5s) == 0
+    expect saved_scores() == turns.map(turn => "Ann:{turn.score}")
+  })
+}
+
 test "a booth gives up on a full disk at the idle limit" with scenarios {
   with_study("Oat Soy --idle 1m", () => {
     ann = sit_down("Ann")

@@ -30,6 +30,8 @@
 - A taster can complete a study once, and can't start at a second booth while they're live at one.
 - Each sample gets one whole-number score, from 1 to `--scale`, which is 9 unless it's given. A score
   can't be taken back. An answer that isn't a score is asked again, and doesn't restart the idle limit.
+- On a terminal, only what's typed after a prompt appears can answer it, and what's left when a booth
+  ends is dropped. Answers from a pipe or a file are all read, in turn.
 - The idle limit is 10 minutes unless it's given, and at least a second. It's judged by the date, so a
   clock that jumps forward by that much abandons the live sessions.
 - An unfinished session's scores are never written to disk.

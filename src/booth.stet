@@ -30,10 +30,12 @@ pub fn run(path: Path, taster: TasterId?) -> u8 {
       io.Error(error) => "Please call the panel leader: {error.reason}."
     }
 
+    discard_typing()
     io.print_error(message)
     return 1
   }
 
+  discard_typing()
   0
 }
 
@@ -103,18 +105,8 @@ fn wait_for_score(seat: Seat, position: Size) -> Int {
     reason: :busy | :canceled,
     ..,
   } {
-    discard_typing()
     fail Departure.idle
   }
-}
-
-// A terminal keeps a half-typed line for its next reader, where it would become part of the next
-// taster's ID. Raw mode makes that line readable.
-fn discard_typing() {
-  if not Terminal.is_terminal(:input) { return }
-  :done(previous) = Terminal.set_input_mode(:raw) else return
-  _ = tasks.limit_waits(50ms, () => Stdin.read(4096))
-  _ = Terminal.set_input_mode(previous)
 }
 
 fn ask_for_score(seat: Seat, position: Size) -> Int {
@@ -132,11 +124,21 @@ fn ask_for_score(seat: Seat, position: Size) -> Int {
   }
 }
 
-// This reads no further than the line, which leaves the rest for the next taster's booth.
+// This reads no further than the line, which leaves the rest of a pipe for the next taster's booth.
 fn ask(prompt: Str) -> Text {
+  discard_typing()
   io.write_stdout(prompt)
   typed = io.read_stdin_line(system.no_limit) else fail Departure.left
 
   // Bytes that aren't text are a wrong answer, like a blank line.
   unicode.trim(typed.utf8() else "")
+}
+
+// A terminal keeps what was typed for its next reader, where it would become the score of a sample
+// that hasn't been tasted, or the next taster's ID. Raw mode makes a half-typed line readable too.
+fn discard_typing() {
+  if not Terminal.is_terminal(:input) { return }
+  :done(previous) = Terminal.set_input_mode(:raw) else return
+  while tasks.limit_waits(50ms, () => Stdin.read(4096)) is :ok(_) {}
+  _ = Terminal.set_input_mode(previous)
 }

@@ -27,11 +27,13 @@ taste() {
   answer 'Sample 2 of' '8\n'
 }
 
+# The next ID may be read by the leader's own script, or by the next booth.
 cat > day <<'END'
+greet() { printf 'Your taster ID: '; read -r id; "$PROGRAM" booth study "$id"; }
 "$PROGRAM" booth brief Idle
-"$PROGRAM" booth study
+greet
 "$PROGRAM" booth study Repeats
-"$PROGRAM" booth study
+greet
 sh -c 'echo $$ > pid; exec "$PROGRAM" booth study Killed'
 "$PROGRAM" booth study
 END

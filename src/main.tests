@@ -67,6 +67,11 @@ test "init refuses what can't be a study" with scenarios {
   })
 }
 
+test "init refuses names that the kitchen couldn't see, or tell apart" with scenarios {
+  names = each("Oat \u{200b}", "Oat \u{feff}Oat", "'Oat milk' 'Oat  milk'")
+  with_machine(() => { expect run_command("init s {names}").exit_code == 2 })
+}
+
 test "init never replaces a study" with scenarios {
   with_study("Oat Soy", () => {
     before = run_command("sheet s")
@@ -410,6 +415,25 @@ test "the scores leave out the spaces around a taster's ID" with scenarios {
   with_study("Oat Soy", () => {
     _ = taste("' Ann '", "1 2")
     expect run_command("scores s").stdout.lines()[1].starts_with("Ann,1,")
+  })
+}
+
+test "a taster who comes back with an ID that looks the same is the same taster" with scenarios {
+  again = each("\u{feff}Ann Lee", "Ann Lee\u{200b}", "Ann  Lee", "Ann\u{a0}Lee")
+  with_study("Oat Soy", () => {
+    expect run_command("booth s 'Ann Lee'", input: "q\n").exit_code == 1
+    _ = taste("Bob", "5 5")
+    expect taste("'{again}'", "1 2") == codes_of(1)
+    expect run_command("booth s 'Ann Lee'").stderr.contains("already finished")
+    expect saved_scores() == ["Ann Lee:1", "Ann Lee:2", "Bob:5", "Bob:5"]
+  })
+}
+
+test "an ID with nothing to see is blank" with scenarios {
+  with_study("Oat Soy", () => {
+    expect run_command("booth s \u{200b}", input: "1\n2\n").exit_code == 2
+    expect run_command("booth s", input: "\u{3164} \u{ad}\nAnn\n1\n2\n").exit_code == 0
+    expect saved_scores() == ["Ann:1", "Ann:2"]
   })
 }
 

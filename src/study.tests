@@ -39,6 +39,42 @@ test "a returning taster keeps their codes, even if their order has been refille
   expect study.arrive(" ZOE\u{308} ", noon) == Ticket { ..first, session: 2, is_returning: true }
 }
 
+// None of these shows on a screen, and any run of the second kind shows as one gap.
+const unseen: List<Char> = [
+  '\u{ad}', '\u{34f}', '\u{200b}', '\u{200d}', '\u{2060}', '\u{3164}', '\u{fe0f}', '\u{feff}',
+]
+
+const spaces: List<Char> = [' ', '\u{a0}', '\u{2009}', '\u{202f}', '\u{3000}']
+
+// Puts an unseen character before each one of the name's, and widens its gaps, while there are
+// picks left. A pick of none leaves that character alone.
+fn disguise(name: Str, picks: [u8?]) -> Text {
+  var text = ""
+  for at, char in name.char_list() {
+    if picks.get(at) is some(some(pick)) {
+      if char == ' ' { text.push_char(spaces[Int(pick) % spaces.size]) }
+      text.push_char(unseen[Int(pick) % unseen.size])
+    }
+
+    text.push_char(char)
+  }
+
+  text
+}
+
+test "two IDs are one taster's exactly when they read the same" (first: [u8?; 9], later: [u8?; 9]) {
+  var study = study_of(4)
+  seated = study.arrive(disguise("Zoë Lee", first), noon)
+  for other in ["Zoe Lee", "ZoëLee", "Zoë Le"] {
+    expect not study.arrive(disguise(other, later), noon).is_returning
+  }
+
+  again = disguise("ZOE\u{308} lee ", later)
+  expect study.arrive(again, noon) fails :at_another_booth
+  study.release_absent(Set(), noon)
+  expect study.arrive(again, noon) == Ticket { ..seated, session: 4, is_returning: true }
+}
+
 test "a taster can't be at two booths" {
   var study = study_of(2)
   _ = study.welcome(["a"])

@@ -25,8 +25,9 @@
 
 ## Other rules
 - Among equally covered orders, a new taster gets the one with the lowest number.
-- A taster's ID ignores case and the spaces around it. It can't be blank or have control characters.
-  The results use the spelling from their first visit.
+- A taster's ID ignores case, characters that don't show, the spaces around it and the width of its
+  gaps. It can't look blank or have control characters. The results use the spelling from their first
+  visit. Letters that only look alike, such as a Latin and a Cyrillic a, make two IDs.
 - A taster can complete a study once, and can't start at a second booth while they're live at one.
 - Each sample gets one whole-number score, from 1 to `--scale`, which is 9 unless it's given. A score
   can't be taken back. An answer that isn't a score is asked again, and doesn't restart the idle limit.
@@ -38,7 +39,8 @@
 - Codes belong to an order, so tasters with the same order share them and trays can be made ahead. No
   code is used twice in a study, or is a number in a product's name. They have three digits, or more
   if a study needs more than there are.
-- A study has at least two products, whose names differ by more than case. `init` never replaces one.
+- A study has at least two products, whose names don't look blank, and differ as two tasters' IDs
+  would. `init` never replaces a study.
 - A study and its key share a random ID, and the leader's commands refuse a key that has another. A
   study from before there were IDs takes any key that's as old and has the right number of names. A
   key that's edited by hand is believed, so the names in it have to stay in their order.

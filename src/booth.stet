@@ -4,12 +4,13 @@ import system
 import tasks
 import unicode
 import ./folder { Seat }
+import ./spelling
 import ./study
 
 pub type TasterId = Text where is_taster_id(it), "can't be blank or have control characters"
 
 fn is_taster_id(text: Str) -> Bool {
-  not unicode.trim(text).is_empty() and not text.chars.any(char => char.is_unsafe_to_print())
+  not spelling.looks_blank(text) and not text.chars.any(char => char.is_unsafe_to_print())
 }
 
 table Departure | message: Str {

@@ -8,15 +8,16 @@ import ./folder
 import ./plan { IdleLimit, Plan, TopScore }
 import ./report
 import ./results
+import ./spelling
 import ./study { Study }
 
 pub type Names = List<Text>
   where it.size >= 2, "needs at least two products",
-    it.all(name => not unicode.trim(name).is_empty()), "can't be blank",
+    it.all(name => not spelling.looks_blank(name)), "can't be blank",
     are_distinct(it), "can't name a product twice"
 
 fn are_distinct(names: [Text]) -> Bool {
-  Set.of(names.map(name => unicode.name_key(name))).size == names.size
+  Set.of(names.map(name => spelling.reading(name))).size == names.size
 }
 
 pub fn init(path: Path, names: Names, top_score: TopScore, idle_limit: IdleLimit) {

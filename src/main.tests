@@ -149,6 +149,20 @@ test "a study from the first version can be finished, but not with a newer study
   })
 }
 
+test "two tasters whom an earlier version told apart by a space both keep their sessions"
+    with scenarios {
+  with_machine(() => {
+    saved = first_study
+      .replace(`"ann":{"name":"Ann"`, `"al b":{"name":"Al B"`)
+      .replace(`"bob":{"name":"Bob"`, `"al  b":{"name":"Al  B"`)
+    write_file("s/study.json", saved)
+    write_file("s/study-key.json", first_key)
+    expect run_command("booth s 'Al B'").stderr.contains("already finished")
+    expect taste("'Al  B'", "4 5") == ["243", "280"]
+    expect saved_scores() == ["Al B:7", "Al B:2", "Al  B:4", "Al  B:5"]
+  })
+}
+
 test "a study that breaks a rule is reported, and is neither served nor overwritten"
     with scenarios {
   (sound, broken) = each(

@@ -3,6 +3,7 @@
 import json { Json }
 import unicode
 import ./plan { Plan, are_all_different, has_no_repeats }
+import ./spelling { reading }
 
 // Only a completed session has anywhere to keep scores. They're in the order of serving.
 pub type State = live(last_active: Moment) | abandoned | completed(scores: List<Int>)
@@ -98,9 +99,29 @@ fn Study.least_covered_order(self) -> Size {
   counts.find_min_by(count => count) else panic("a design has orders")
 }
 
+// Returns the key of the taster with this ID, or else the one that they'd be saved under. The exact
+// spelling comes first, since an earlier version may have saved two IDs that read the same.
+fn Study.key_for(self, name: Str) -> Text {
+  // Someone who's back is never taken for a new taster, or for one whose ID reads differently.
+  claim @tasters.has(result)
+    or every _, taster in @tasters { reading(taster.name) != reading(name) }
+  claim result == unicode.name_key(name)
+    or (@tasters.get(result) is some(known) and reading(known.name) == reading(name))
+
+  key = unicode.name_key(name)
+  if @tasters.has(key) { return key }
+
+  wanted = reading(name)
+  for known, taster in @tasters {
+    if reading(taster.name) == wanted { return known }
+  }
+
+  key
+}
+
 // Starts a session for a new taster, or for one whose last session was abandoned.
 pub fn Study.arrive(edit self, name: Str, now: Moment) -> Ticket {
-  spec id = unicode.name_key(name)
+  spec id = (old self).key_for(name)
   spec was = old @tasters
   claim fails == (was.get(id) is some(known) and known.state is not :abandoned)
   claim if fails { identical(self, old self) }
@@ -137,7 +158,7 @@ pub fn Study.arrive(edit self, name: Str, now: Moment) -> Ticket {
 
   claim every other: Text { other == id or @tasters.get(other) == was.get(other) }
 
-  key = unicode.name_key(name)
+  key = @key_for(name)
   session = @sessions_started
   taster = match @tasters.get(key) {
     none => Taster { name, order: @least_covered_order(), attempts: 1, session, state: :live(now) }

@@ -2,7 +2,9 @@
 import json { Json }
 import random
 import time
+import unicode
 import ./design { ProductCount }
+import ./spelling
 
 pub type TopScore = Int where it >= 2
 pub type IdleLimit = Duration where it >= 1s, "must be at least 1s"
@@ -96,6 +98,10 @@ fn deal(pool: [Int], rows: Size, width: Size) -> List<List<Int>> {
 
 // Recipes are often known by a number, as in "Batch 317", and that number wouldn't be a blind code.
 fn numbers_in(name: Str) -> List<Int> {
-  ascii = name.bytes.map(byte => if byte.is_digit() { byte } else { ' ' })
+  var ascii = ""
+  for char in spelling.as_seen(name).chars {
+    if unicode.digit_value(char) is some(digit) { ascii.add_int(digit) } else { ascii.push(' ') }
+  }
+
   ascii.words().filter_map(digits => digits.to_int())
 }

@@ -513,6 +513,16 @@ test "the report counts only completed sessions in its scores and its balance" w
   })
 }
 
+test "a mean that's halfway between two hundredths goes up" with scenarios {
+  with_study("Oat Soy", () => {
+    for number in 0..40 {
+      _ = taste("T{number}", if number < 3 { "2 2" } else { "1 1" })
+    }
+
+    expect run_command("report s").stdout.lines()[4] == "Oat          40  1.08"  // 43 / 40 = 1.075
+  })
+}
+
 test "the report says when the study is balanced, and not before" with scenarios {
   with_study("Oat Soy", () => {
     empty = run_command("report s").stdout

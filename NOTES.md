@@ -44,6 +44,7 @@
 - A study and its key share a random ID, and the leader's commands refuse a key that has another. A
   study from before there were IDs takes any key that's as old and has the right number of names. A
   key that's edited by hand is believed, so the names in it have to stay in their order.
+- A mean is given to the nearest hundredth, and a half goes up.
 - The report counts each taster once, by their latest session. In the CSV, `attempt` is above 1 for
   someone who had abandoned a session, and so may have tasted some samples before.
 - If a score can't be saved, the booth says so and keeps trying until the idle limit. Any other command,

@@ -943,9 +943,7 @@ test "the results match the model after each taster of two full rounds" with sce
     var model = Model { products, orders: List.filled_by(orders, order => codes_of(order + 1)) }
     for person in 0..2 * orders {
       model.arrive(person)
-
-      // These scores are odd, so no mean is halfway between two that can be printed.
-      for at in 0..products { model.score(person, 1 + 2 * ((person * person + at) % 5)) }
+      for at in 0..products { model.score(person, 1 + (person * person + at) % 9) }
       model.check_results(names)
     }
   })

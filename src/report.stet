@@ -38,17 +38,19 @@ fn number_table(rows: [List<Text>]) -> Text {
 fn means_table(ratings: [Rating], names: [Text]) -> Text {
   var rows: List<List<Text>> = [["Product", "Scores", "Mean"]]
   for product, name in names {
-    var count = 0, total = 0.0
-    for rating in ratings {
-      if rating.product != product { continue }
-      count += 1
-      total += F64(rating.score)
-    }
-
-    rows.push([name, "{count}", if count == 0 { "-" } else { (total / F64(count)).to_fixed(2) }])
+    scores = ratings.filter(rating => rating.product == product).map(rating => rating.score)
+    rows.push([name, "{scores.size}", mean_text(scores)])
   }
 
   number_table(rows)
+}
+
+// This uses whole numbers, since a float holds a mean such as 1.075 as a little less.
+fn mean_text(scores: [Int]) -> Text {
+  var total: i128 = 0
+  for score in scores { total += score }
+  hundredths = (100 * total).div_round(scores.size, :half_up) else return "-"
+  "{hundredths / 100}.{Int(hundredths % 100).zero_pad(2)}"
 }
 
 fn orders_table(progress: Standing, names: [Text]) -> Text {

@@ -32,8 +32,7 @@ pub fn create(folder: Path, study: Study, names: [Text]) {
   io.make_folders(folder)
   _lock = lock_to_write(folder)
   if has_study(folder) { fail Problem.has_study }
-  key = Key { study_id: study.plan.id, products: names }
-  io.save_private("{folder}/study-key.json", json.pretty(json.encode(key)))
+  save_key(folder, Key { study_id: study.plan.id, products: names })
   save(folder, study)
 }
 
@@ -60,14 +59,8 @@ pub fn take_seat(folder: Path, name: Str) -> Seat {
   change(folder, (edit study, now) => {
     ticket = study.arrive(name, now)
 
-    // A booth from a study that this one replaced may still hold a file with the same number.
-    io.make_folders("{folder}/study-sessions", durable: false)
-    io.remove(session_file(folder, ticket.session), durable: false)
-
     // This is locked before the session is saved, so that nobody finds it live and unlocked.
-    file = io.open_to_write(session_file(folder, ticket.session), durable: false)
-    file.lock(lock_wait)
-    Seat { plan: study.plan, ticket, _lock: file }
+    Seat { plan: study.plan, ticket, _lock: lock_session(folder, ticket.session) }
   })
 }
 
@@ -117,6 +110,10 @@ pub fn read_names(folder: Path, study: Study) -> List<Text> {
 fn load_key(folder: Path) -> Key {
   saved = io.read("{folder}/study-key.json")
   json.decode_saved<Key>(saved) catch _ { fail Problem.damaged_key }
+}
+
+fn save_key(folder: Path, key: Key) {
+  io.save_private("{folder}/study-key.json", json.pretty(json.encode(key)))
 }
 
 // The lock is on a file, because on a network disk a folder's lock may only hold on one machine.
@@ -182,6 +179,16 @@ fn load_as_of(folder: Path, now: Moment) -> Study {
 }
 
 fn session_file(folder: Path, session: Size) -> Path { "{folder}/study-sessions/{session}.lock" }
+
+fn lock_session(folder: Path, session: Size) -> io.File {
+  io.make_folders("{folder}/study-sessions", durable: false)
+
+  // A booth from a study that this one replaced may still hold a file with the same number.
+  io.remove(session_file(folder, session), durable: false)
+  file = io.open_to_write(session_file(folder, session), durable: false)
+  file.lock(lock_wait)
+  file
+}
 
 // The probe takes a shared lock, so that two readers can't mistake each other for a booth.
 fn is_running(folder: Path, session: Size) -> Bool {

@@ -16,7 +16,17 @@ claim before folder.save(_, now) {
     or last folder.has_study returned false
 }
 
-claim never uses io.save except [folder.save, io.save_private]
+// That's the only way to change a study. The rest of these make the folder, the key and the locks.
+claim never uses files except [
+  files.read,
+  folder.save,
+  folder.save_key,
+  folder.lock_to_write,
+  folder.lock_to_read,
+  folder.lock_session,
+  folder.is_running,
+  io.make_folders,
+]
 
 // Gives tasters at independent booths balanced serving orders.
 type Command =

@@ -56,6 +56,9 @@ pub fn take_seat(folder: Path, name: Str) -> Seat {
     }
   }
 
+  // That taster is the one who was named.
+  claim if succeeds { Study.arrive(name: name) returned result.ticket }
+
   change(folder, (edit study, now) => {
     ticket = study.arrive(name, now)
 
@@ -160,7 +163,11 @@ fn load_as_of(folder: Path, now: Moment) -> Study {
     }
   }
 
-  claim if succeeds { Study.release_absent called }
+  // It's the study from the file that's returned, with only that done to it.
+  claim before Study.release_absent(study, _, _) { json.decode_saved<Study> returned study }
+  claim if succeeds {
+    any Study.release_absent(released, _, _) returned _ { released == result }
+  }
 
   saved = io.read("{folder}/study.json")
   var study = json.decode_saved<Study>(saved) catch _ { fail Problem.damaged_study }
@@ -192,6 +199,11 @@ fn lock_session(folder: Path, session: Size) -> io.File {
 
 // The probe takes a shared lock, so that two readers can't mistake each other for a booth.
 fn is_running(folder: Path, session: Size) -> Bool {
+  // A lock that's held means a running booth, and no other failure does.
+  claim if succeeds {
+    result == (io.File.lock failed io.Error { reason: :busy, .. })
+  }
+
   file = io.open(session_file(folder, session)) catch io.Error { reason: :missing, .. } {
     return false
   }

@@ -28,6 +28,13 @@ claim never uses files except [
   io.make_folders,
 ]
 
+// A study is loaded as of the clock's time, which is read after any wait for the lock.
+claim before folder.load_as_of(_, now) { last Clock.now returned now }
+
+claim before Clock.now inside folder.change, folder.read_study {
+  folder.lock_to_write returned _ or folder.lock_to_read returned _
+}
+
 // Gives tasters at independent booths balanced serving orders.
 type Command =
   | init(folder: cli.File, products: leader.Names, Settings)  // set up a study in a shared folder

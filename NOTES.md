@@ -9,6 +9,18 @@
   when they've given no score for the study's idle limit.
 - **What if their order was refilled before they came back?** They still keep it, so that order is
   covered once too often until later arrivals even it out.
+- **Should time that's lost to a failing disk count against a taster?** Here it does. With a limit of
+  10 minutes, a score that's typed after 9 and can't be saved for 2 more ends the session. It could
+  be accepted instead, as long as no other booth has freed the order.
+- **May the leader edit the key?** Here an edited key is believed, so a typo can be mended, but
+  swapping two names credits every score to the wrong product. The study could hold a salted hash of
+  the names, and refuse any edit. Nothing can tie a study from before there were IDs to its key.
+- **Is the CSV for a spreadsheet, or for a statistics program?** Here it's plain UTF-8, except that a
+  cell which could run as a formula, such as the name `-10% sugar`, gets a `'` in front. A byte-order
+  mark and more such quotes would keep Excel from garbling `Zoë` and reading `007` as `7`, but other
+  programs would have to strip them.
+- **Should IDs be checked against a list of the panel?** Here anything at the ID prompt starts a
+  session, even `q`, a misspelling, or a score from someone who missed that their session had ended.
 
 ## Rules that must always hold
 1. Over a full set of orders, every product is served equally often in each position, and equally
@@ -34,7 +46,8 @@
 - On a terminal, only what's typed after a prompt appears can answer it, and what's left when a booth
   ends is dropped. Answers from a pipe or a file are all read, in turn.
 - The idle limit is 10 minutes unless it's given, and at least a second. It's judged by the date, so a
-  clock that jumps forward by that much abandons the live sessions.
+  clock that jumps forward by that much abandons the live sessions. The leader's commands save nothing,
+  so those sessions are live again if it's put back before any booth saves.
 - An unfinished session's scores are never written to disk.
 - Codes belong to an order, so tasters with the same order share them and trays can be made ahead. No
   code is used twice in a study, or is a number in a product's name. They have three digits, or more

@@ -50,10 +50,13 @@ clocks that agree. Neither of those setups has been tested.
 - A new taster gets an order with the fewest completed and live sessions, and the lowest-numbered of
   those. That simultaneous arrivals see each other is only tested.
 - No command saves a study that alters a taster's order or codes, or a completed session, from those
-  of the study that it loaded. A booth is given the codes of its taster's saved order.
+  of the study that it loaded. A booth is given the codes of the saved order of the taster it named.
+- Someone whose ID reads the same as a known taster's is never taken for a new one. Working out how
+  an ID reads is only tested.
 - The booth of every live session is looked for when a study is loaded. The session is abandoned
-  exactly when its booth wasn't found or its idle limit has passed. It then can't be revived, and
-  scores sent for it are refused. Finding a booth by its lock is only tested.
+  exactly when its booth wasn't found or its idle limit has passed, by the clock as it's read after
+  the wait for the study's lock. Once a booth has saved that, the session can't be revived, and scores
+  sent for it are refused. That a booth holds its lock for as long as it runs is only tested.
 - A booth only confirms that the scores are saved after it has saved a study that has a full set as
   that taster's. That they're the ones typed, and that a save lasts, are only tested.
 - The results have each score of each completed session once, and nothing else. Each has its taster,
@@ -70,7 +73,8 @@ The proofs about the results and the report stop at the numbers. Printing them i
 is the subtraction that gives a gap from its ends.
 
 **Enforced by the build:** only the leader's commands can call the function that gives the names, and
-nothing that a booth calls reaches the one that loads the key.
+nothing that a booth calls reaches the one that loads the key. Files are only changed by the functions
+that save the study, save the key, and make the folder and its locks.
 
 **Only tested,** as well
 - That saved scores survive kills, power cuts and a failing disk, and are counted once when booths
@@ -78,6 +82,7 @@ nothing that a booth calls reaches the one that loads the key.
 - That what a booth shows has the right codes and no names, and that the names and an unfinished
   session's scores stay out of the shared files.
 - The booth's idle timer, its retries, and the wait for the study's lock.
+- That on a terminal, nothing typed before a prompt is taken as its answer.
 - The means, and the text of the sheet, the report and the CSV. The report and the CSV are compared
   with a model over generated days at the booths.
 

@@ -9,6 +9,10 @@ import ./spelling
 pub type TopScore = Int where it >= 2
 pub type IdleLimit = Duration where it >= 1s, "must be at least 1s"
 
+// What's asked about each sample, in order. A question's scores run from 1 to its top.
+pub type Ballot = List<Question> where it.size > 0
+pub data Question { name: Text, top: TopScore }
+
 pub data Plan {
   id: Text? = none,  // random, and also in the study's key. The first version saved none.
   products: ProductCount,

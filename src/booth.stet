@@ -43,7 +43,7 @@ pub fn run(path: Path, taster: TasterId?) -> u8 {
 fn serve(path: Path, taster: TasterId?) {
   // A taster is only told that their scores are saved once a full set of them has been.
   claim before confirm_saved {
-    any record_patiently(_, seat, scores) returned _ { scores.size == seat.plan.products }
+    any record_patiently(_, seat, scores) returned _ { scores.size == seat.plan.score_count() }
   }
 
   name = taster else ask_for_id()
@@ -111,7 +111,7 @@ fn wait_for_score(seat: Seat, position: Size) -> Int {
 }
 
 fn ask_for_score(seat: Seat, position: Size) -> Int {
-  claim if succeeds { seat.plan.is_score(result) }
+  claim if succeeds { 1 <= result <= seat.plan.top_score }
 
   codes = seat.ticket.codes
   top = seat.plan.top_score
@@ -120,7 +120,7 @@ fn ask_for_score(seat: Seat, position: Size) -> Int {
       "Sample {position + 1} of {codes.size}: taste {codes[position]}, and score it from 1 to {top}: "
     )
     if answer is "q" | "Q" { fail Departure.left }
-    if answer.to_int() is some(score) and seat.plan.is_score(score) { return score }
+    if answer.to_int() is some(score) and 1 <= score <= top { return score }
     io.write_stdout("Please type a whole number from 1 to {top}.\n")
   }
 }

@@ -69,7 +69,7 @@ pub fn take_seat(folder: Path, name: Str) -> Seat {
 
 pub fn record(folder: Path, seat: Seat, scores: [Int]) {
   // A full set of scores is saved as this taster's, in the study that they sat down to.
-  claim if succeeds and scores.size == seat.plan.products {
+  claim if succeeds and scores.size == seat.plan.score_count() {
     any save(_, saved) returned _ {
       saved.plan == seat.plan and saved.tasters.get(seat.ticket.key)?.state == :completed(scores)
     }

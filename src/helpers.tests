@@ -1,5 +1,5 @@
 import ./design { ProductCount }
-import ./plan { Plan }
+import ./plan { Ballot, Plan, Question }
 import ./study { Study }
 
 // A study whose codes are easy to read: 203 is the third sample of the second order.
@@ -9,4 +9,8 @@ pub fn study_of(products: ProductCount) -> Study {
     order => List.filled_by(products, position => 100 * (order + 1) + position + 1),
   )
   Study.new(Plan { products, top_score: 9, idle_limit: 10m, codes })
+}
+
+pub fn aroma_and_body() -> Ballot {
+  [Question { name: "Aroma", top: 20 }, Question { name: "Body", top: 5 }]
 }

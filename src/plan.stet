@@ -19,6 +19,7 @@ pub data Plan {
   top_score: TopScore,
   idle_limit: time.Milliseconds,
   codes: List<List<Int>>,  // by order, and then by position
+  ballot: Ballot? = none,  // none isn't written, so a study without one keeps its older format
 }
   where codes.size == design.order_count(products), "needs a row of codes for each order",
     every row in codes { row.size == products }, "needs a code for each product"
@@ -27,7 +28,20 @@ pub Plan is Json
 
 pub fn Plan.order_count(self) -> Size { @codes.size }
 
-pub fn Plan.is_score(self, number: Int) -> Bool { 1 <= number <= @top_score }
+// With no ballot, there's one question, on the study's scale.
+pub fn Plan.question_count(self) -> Size { @ballot?.size else 1 }
+
+pub fn Plan.top_for(self, question: Int) -> Int {
+  if @ballot is some(ballot) { ballot[question].top } else { @top_score }
+}
+
+// A session's scores are in the order of serving, and each sample's are in the ballot's order.
+pub fn Plan.are_in_scale(self, scores: [Int]) -> Bool {
+  every at, score in scores { 1 <= score <= @top_for(at % @question_count()) }
+}
+
+// How many scores a completed session has.
+pub fn Plan.score_count(self) -> Int { @products * @question_count() }
 
 pub spec fn has_no_repeats(codes: [List<Int>]) -> Bool {
   codes.flat_map(row => row).all_distinct(code => code)

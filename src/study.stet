@@ -2,10 +2,10 @@
 // supplies the time and the locks.
 import json { Json }
 import unicode
-import ./plan { Plan, are_all_different, has_no_repeats }
+import ./plan { Ballot, Plan, are_all_different, has_no_repeats }
 import ./spelling { reading }
 
-// Only a completed session has anywhere to keep scores. They're in the order of serving.
+// Only a completed session has anywhere to keep scores. They're by sample, and then by question.
 pub type State = live(last_active: Moment) | abandoned | completed(scores: List<Int>)
 
 // A taster, and their latest session. Any earlier ones were abandoned.
@@ -23,11 +23,14 @@ pub type Study {
   claim every _, taster in @tasters { taster.session < @sessions_started }
   claim every _, taster in @tasters {
     if taster.state is :completed(scores) {
-      scores.size == @plan.products and scores.all(score => 1 <= score <= @plan.top_score)
+      scores.size == @plan.products * @plan.question_count() and @plan.are_in_scale(scores)
     }
   }
   // Nobody is forgotten, and nobody's order or codes ever change.
-  claim every method { @plan == old @plan and keeps_orders(old @tasters, @tasters) }
+  claim every method {
+    same_but_for_ballot(old @plan, @plan) and keeps_orders(old @tasters, @tasters)
+  }
+  claim every method except [set_ballot] { @plan == old @plan }
   // A taster who has finished is never changed again.
   claim every method { keeps_completed(old @tasters, @tasters) }
   // An abandoned session stays abandoned. Its taster can only go on in a new one.
@@ -37,10 +40,20 @@ pub Study is Json { is_saved = true }
 
 // What a saved study may be replaced by.
 pub spec fn carries_on(was: Study, now: Study) -> Bool {
-  now.plan == was.plan
+  same_but_for_ballot(was.plan, now.plan)
+    and (now.plan.ballot == was.plan.ballot
+      or not (has_begun(was.tasters) or has_begun(now.tasters)))
     and keeps_orders(was.tasters, now.tasters)
     and keeps_completed(was.tasters, now.tasters)
     and revives_nothing(was.tasters, now.tasters)
+}
+
+spec fn same_but_for_ballot(was: Plan, now: Plan) -> Bool {
+  now == Plan { ..was, ballot: now.ballot }
+}
+
+spec fn has_begun(tasters: Map<Text, Taster>) -> Bool {
+  any _, taster in tasters { taster.state is :live(_) | :completed(_) }
 }
 
 spec fn keeps_orders(was: Map<Text, Taster>, now: Map<Text, Taster>) -> Bool {
@@ -75,6 +88,17 @@ pub fn Study.new(take plan: Plan) -> Study {
   proved require has_no_repeats(plan.codes), plan.idle_limit >= 1s
 
   Study { plan, tasters: Map(), sessions_started: 0 }
+}
+
+pub data TastingHasBegun {}
+
+pub fn Study.set_ballot(edit self, take ballot: Ballot) {
+  claim fails == has_begun(old @tasters)
+  claim if fails { identical(self, old self) } else { @plan.ballot == old ballot }
+  claim identical(@tasters, old @tasters)
+
+  if @tasters.any((_, taster) => taster.state is not :abandoned) { fail TastingHasBegun {} }
+  @plan.ballot = ballot
 }
 
 // The number of completed and live sessions that have this order.
@@ -213,10 +237,10 @@ pub fn Study.release_absent(edit self, running: Set<Size>, now: Moment) {
   }
 }
 
-// Takes all the scores that a session has so far. A full set completes it, and fewer only show that
+// Takes all the scores that a session has kept. A full set completes it, and fewer only show that
 // the taster is still there. It can be repeated, since a save that failed may have taken effect.
 pub fn Study.record(edit self, ticket: Ticket, scores: [Int], now: Moment) {
-  require scores.size <= @plan.products, scores.all(score => @plan.is_score(score))
+  require scores.size <= @plan.score_count(), @plan.are_in_scale(scores)
   spec was = old @tasters
   claim if was.get(ticket.key) is some(taster)
       and taster.session == ticket.session
@@ -224,7 +248,7 @@ pub fn Study.record(edit self, ticket: Ticket, scores: [Int], now: Moment) {
     succeeds
       and @tasters.get(ticket.key) == Taster {
         ..taster,
-        state: if scores.size == @plan.products { :completed(scores) } else { :live(now) },
+        state: if scores.size == @plan.score_count() { :completed(scores) } else { :live(now) },
       }
   } else {
     identical(self, old self)
@@ -236,7 +260,7 @@ pub fn Study.record(edit self, ticket: Ticket, scores: [Int], now: Moment) {
       and taster.session == ticket.session
       and (taster.state is :live(_) or taster.state == :completed(scores)))
 
-  claim if succeeds and scores.size == @plan.products {
+  claim if succeeds and scores.size == @plan.score_count() {
     @tasters.has(ticket.key) and @tasters[ticket.key].state == :completed(scores)
   }
 
@@ -245,7 +269,7 @@ pub fn Study.record(edit self, ticket: Ticket, scores: [Int], now: Moment) {
   edit taster = @tasters.get(ticket.key) else fail Refusal.session_ended
   if taster.session != ticket.session { fail Refusal.session_ended }
   match taster.state {
-    :live(_) => taster.state = if scores.size == @plan.products {
+    :live(_) => taster.state = if scores.size == @plan.score_count() {
       :completed(scores)
     } else {
       :live(now)

@@ -1,4 +1,4 @@
-import ./helpers { study_of }
+import ./helpers { aroma_and_body, study_of }
 
 const noon = Moment.from_seconds(1_800_000_000)
 
@@ -113,4 +113,27 @@ test "an abandoned session can't be completed, even once its taster is back" {
   expect study.record(stale, [1, 1], noon) fails :session_ended
   study.record(fresh, [8, 9], noon)
   expect study.tasters["a"].state == :completed([8, 9])
+}
+
+test "a ballot can be set for as long as every session is abandoned" {
+  var study = study_of(2)
+  first = study.arrive("a", noon)
+  expect study.set_ballot(aroma_and_body()) fails TastingHasBegun {}
+  expect study.plan == study_of(2).plan
+
+  study.release_absent(Set(), noon)
+  study.set_ballot(aroma_and_body())
+  expect study.plan == Plan { ..study_of(2).plan, ballot: aroma_and_body() }
+  expect study.arrive("a", noon) == Ticket { ..first, session: 1, is_returning: true }
+}
+
+test "with a ballot, a session takes a score for each question, and then the ballot is fixed" {
+  var study = study_of(2)
+  study.set_ballot(aroma_and_body())
+  ticket = study.arrive("a", noon)
+  study.record(ticket, [20, 5], noon)
+  expect study.tasters["a"].state == :live(noon)
+  study.record(ticket, [20, 5, 11, 1], noon)
+  expect study.tasters["a"].state == :completed([20, 5, 11, 1])
+  expect study.set_ballot(aroma_and_body()) fails TastingHasBegun {}
 }

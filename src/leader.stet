@@ -46,7 +46,8 @@ pub fn print_sheet(path: Path) {
 
 pub fn print_scores(path: Path) {
   study = folder.read_study(path)
-  io.write_stdout(results.to_csv(results.ratings(study), folder.read_names(path, study)))
+  names = folder.read_names(path, study)
+  io.write_stdout(results.to_csv(results.ratings(study), names, study.plan.ballot))
 }
 
 pub fn print_report(path: Path) {

@@ -195,6 +195,56 @@ test "a study that breaks a rule is reported, and is neither served nor overwrit
   })
 }
 
+// This is as the first version with ballots saved it.
+const ballot_study = `{"plan":{"products":2,"top_score":9,"idle_limit":600000,`
+  + `"codes":[[131,307],[243,280]],"ballot":[{"name":"Aroma","top":20},{"name":"Body","top":5}]},`
+  + `"tasters":{"ann":{"name":"Ann","order":0,"attempts":1,"session":0,`
+  + `"state":{"completed":[20,5,11,1]}}},"sessions_started":1}`
+
+test "a ballot's results have a table of means for each question, and a row for each score"
+    with scenarios {
+  with_machine(() => {
+    write_file("s/study.json", ballot_study)
+    write_file("s/study-key.json", first_key)
+    expect run_command("scores s").stdout
+      == ballot_scores_header
+        + "Ann,1,1,1,131,Oat,,Aroma,20\nAnn,1,1,1,131,Oat,,Body,5\n"
+        + "Ann,1,1,2,307,Soy,Oat,Aroma,11\nAnn,1,1,2,307,Soy,Oat,Body,1\n"
+    expect run_command("report s").stdout.cut_text("Orders").0 == """
+      Tasters: 1 completed, 0 live, 0 abandoned
+
+      Aroma from 1 to 20, in completed sessions
+      Product  Scores   Mean
+      Oat           1  20.00
+      Soy           1  11.00
+
+      Body from 1 to 5, in completed sessions
+      Product  Scores  Mean
+      Oat           1  5.00
+      Soy           1  1.00
+
+
+      """
+  })
+}
+
+test "a study whose scores don't fit its ballot is reported as damaged" with scenarios {
+  (sound, broken) = each(
+    ("[20,5,11,1]", "[20,5]"),
+    ("[20,5,11,1]", "[20,5,11,1,1]"),
+    ("[20,5,11,1]", "[21,5,11,1]"),
+    ("[20,5,11,1]", "[20,5,11,6]"),
+    ("[20,5,11,1]", "[20,5,0,1]"),
+    (`,{"name":"Body","top":5}`, ""),
+    (`{"name":"Aroma","top":20},{"name":"Body","top":5}`, ""),
+  )
+  with_machine(() => {
+    write_file("s/study.json", ballot_study.replace(sound, broken))
+    write_file("s/study-key.json", first_key)
+    expect run_command("scores s") == failure("study.json is damaged, or is from a newer version")
+  })
+}
+
 test "the shortest idle limit that init takes can be read back" with scenarios {
   with_study("Oat Soy --idle 1s", () => { expect taste("Ann", "1 2") == codes_of(1) })
 }
@@ -399,6 +449,7 @@ test "a booth that's left over from a replaced study doesn't hold up the new one
 }
 
 const scores_header = "taster,attempt,order,position,code,product,previous,score\n"
+const ballot_scores_header = "taster,attempt,order,position,code,product,previous,question,score\n"
 
 // Each row of the CSV, as its taster and its one-digit score.
 fn saved_scores() -> List<Text> {

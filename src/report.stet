@@ -2,6 +2,7 @@
 import unicode { Align }
 import ./balance { Balance, Spread }
 import ./design
+import ./plan { Plan, Question }
 import ./results { Rating }
 import ./standing { Standing, Verdict }
 import ./study { Study, Taster }
@@ -16,8 +17,7 @@ pub fn render(study: Study, names: [Text]) -> Text {
 
   var sections: List<Text> = [
     "Tasters: {all.completed} completed, {all.live} live, {all.abandoned} abandoned\n",
-    "Scores from 1 to {study.plan.top_score}, in completed sessions\n"
-      + means_table(ratings, names),
+    means_tables(study.plan, ratings, names),
     "Orders\n" + orders_table(progress, names),
     "Times served in each position\n" + positions_table(progress.served, names),
     "Times served straight after each product\n" + predecessors_table(progress.served, names),
@@ -35,10 +35,26 @@ fn number_table(rows: [List<Text>]) -> Text {
   unicode.format_table(rows, alignments)
 }
 
-fn means_table(ratings: [Rating], names: [Text]) -> Text {
+fn means_tables(plan: Plan, ratings: [Rating], names: [Text]) -> Text {
+  questions = plan.ballot else [Question { name: "Scores", top: plan.top_score }]
+  var tables = List<Text>()
+  for at, question in questions {
+    title = "{question.name} from 1 to {question.top}, in completed sessions\n"
+    tables.push(title + means_table(ratings, names, at))
+  }
+
+  tables.join("\n")
+}
+
+fn means_table(ratings: [Rating], names: [Text], question: Size) -> Text {
   var rows: List<List<Text>> = [["Product", "Scores", "Mean"]]
   for product, name in names {
-    scores = ratings.filter(rating => rating.product == product).map(rating => rating.score)
+    scores = ratings.filter_map(rating => if rating.product == product {
+      rating.scores[question]
+    } else {
+      none
+    })
+
     rows.push([name, "{scores.size}", mean_text(scores)])
   }
 

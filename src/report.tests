@@ -8,10 +8,10 @@ fn printed_mean(scores: [Int]) -> i128 {
     code: 100,
     product: 0,
     previous: none,
-    score: 1,
+    scores: [1],
   }
 
-  rows = means_table(scores.map(score => Rating { ..rating, score }), ["Oat"])
+  rows = means_table(scores.map(score => Rating { ..rating, scores: [score] }), ["Oat"], 0)
   (whole, some(places)) = rows.words().list()[5].cut('.') else panic("a mean has a point")
   expect places.size == 2
   i128.parse("{whole}{places}")

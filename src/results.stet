@@ -1,6 +1,7 @@
 // The scores of the completed sessions. All that the leader is told about products comes from here.
 import csv
 import ./design { ProductCount }
+import ./plan { Ballot }
 import ./study { Study, Taster }
 
 // One scored sample. `previous` is the product that was tasted just before it.
@@ -12,20 +13,21 @@ pub data Rating {
   code: Int,
   product: Int,
   previous: Int?,
-  score: Int,
+  scores: List<Int>,  // one for each question
 }
 
 pub fn ratings(study: Study) -> List<Rating> {
-  // Each rating is a score from a completed session, for the product that was in that cup.
+  // Each rating is a sample's scores from a completed session, for the product that was in that
+  // cup.
   claim every rating in result {
     any _, taster in study.tasters { is_rating_by(study, taster, rating) }
   }
 
   // Each completed session gives a full set.
-  claim result.size == scores_in(study, study.tasters.values())
+  claim result.size == samples_in(study, study.tasters.values())
 
-  // Each of their scores has a place of its own, so none is left out or given twice.
-  claim lists_each_score(study, study.tasters.values(), result)
+  // Each of their samples has a place of its own, so none is left out or given twice.
+  claim lists_each_sample(study, study.tasters.values(), result)
 
   claim counts_sessions(study.plan.products, study.tasters.values(), result)
 
@@ -57,16 +59,16 @@ pub spec fn completed_with(tasters: [Taster], is_wanted: fn(Int) -> Bool) -> Int
   tasters.count(taster => taster.state is :completed(_) and is_wanted(taster.order))
 }
 
-spec fn scores_in(study: Study, tasters: [Taster]) -> Int {
+spec fn samples_in(study: Study, tasters: [Taster]) -> Int {
   tasters.sum(taster => if taster.state is :completed(_) { study.plan.products } else { 0 })
 }
 
 // A completed session's ratings come in the order of serving, after those of the tasters before it.
-spec fn lists_each_score(study: Study, tasters: [Taster], rated: [Rating]) -> Bool {
+spec fn lists_each_sample(study: Study, tasters: [Taster], rated: [Rating]) -> Bool {
   every at, taster in tasters {
     every position in 0..study.plan.products {
       if taster.state is :completed(_) {
-        rated.get(scores_in(study, tasters[..at]) + position) is some(rating)
+        rated.get(samples_in(study, tasters[..at]) + position) is some(rating)
           and rating.position == position
           and is_rating_by(study, taster, rating)
       }
@@ -76,8 +78,10 @@ spec fn lists_each_score(study: Study, tasters: [Taster], rated: [Rating]) -> Bo
 
 spec fn is_rating_by(study: Study, taster: Taster, rating: Rating) -> Bool {
   at = rating.position
+  questions = study.plan.question_count()
   taster.state is :completed(scores)
-    and scores.get(at) == rating.score
+    and (at + 1) * questions <= scores.size
+    and rating.scores == scores[at * questions..(at + 1) * questions]
     and rating.taster == taster.name
     and rating.attempt == taster.attempts
     and rating.order == taster.order
@@ -95,12 +99,16 @@ spec fn is_rating_by(study: Study, taster: Taster, rating: Rating) -> Bool {
 fn ratings_by(study: Study, taster: Taster) -> List<Rating> {
   spec products = study.plan.products
   proved require taster.order < study.plan.codes.size
-  proved require if taster.state is :completed(scores) { scores.size == products }
+  proved require if taster.state is :completed(scores) {
+    scores.size == products * study.plan.question_count()
+  }
+
   claim counts_sessions(products, [taster], result)
 
   :completed(scores) = taster.state else return []
   served = design.serving_order(study.plan.products, taster.order)
-  rated = List.filled_by(scores.size, position => Rating {
+  questions = study.plan.question_count()
+  rated = List.filled_by(served.size, position => Rating {
     taster: taster.name,
     attempt: taster.attempts,
     order: taster.order,
@@ -108,7 +116,7 @@ fn ratings_by(study: Study, taster: Taster) -> List<Rating> {
     code: study.plan.codes[taster.order][position],
     product: served[position],
     previous: if position == 0 { none } else { served[position - 1] },
-    score: scores[position],
+    scores: scores[position * questions..(position + 1) * questions],
   })
 
   prove every product in 0..products {
@@ -141,23 +149,29 @@ proof fn count_of_unique(rated: [Rating], holds: fn(Rating) -> Bool) {
 }
 
 // Tasters type their own IDs, so this is written in a way that a spreadsheet won't run.
-pub fn to_csv(rated: [Rating], names: [Text]) -> Text {
+pub fn to_csv(rated: [Rating], names: [Text], ballot: Ballot?) -> Text {
   var writer = csv.Writer.for_people(',', line_ending: :lf)
-  writer.write_row([
-    "taster", "attempt", "order", "position", "code", "product", "previous", "score",
-  ])
+  var header: List<Text> = ["taster", "attempt", "order", "position", "code", "product", "previous"]
+  if ballot is not none { header.push("question") }
+  header.push("score")
+  writer.write_row(header)
+
   for rating in rated {
     previous = if rating.previous is some(product) { names[product] } else { "" }
-    writer.write_row([
-      rating.taster,
-      "{rating.attempt}",
-      "{rating.order + 1}",
-      "{rating.position + 1}",
-      "{rating.code}",
-      names[rating.product],
-      previous,
-      "{rating.score}",
-    ])
+    for at, score in rating.scores {
+      var row: List<Text> = [
+        rating.taster,
+        "{rating.attempt}",
+        "{rating.order + 1}",
+        "{rating.position + 1}",
+        "{rating.code}",
+        names[rating.product],
+        previous,
+      ]
+      if ballot is some(questions) { row.push(questions[at].name) }
+      row.push("{score}")
+      writer.write_row(row)
+    }
   }
 
   writer.take_text()

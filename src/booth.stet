@@ -4,6 +4,7 @@ import system
 import tasks
 import unicode
 import ./folder { Seat }
+import ./plan { Ballot, Question, TopScore }
 import ./spelling
 import ./study
 
@@ -52,7 +53,7 @@ fn serve(path: Path, taster: TasterId?) {
 
   var scores = List<Int>()
   for position in 0..seat.ticket.codes.size {
-    scores.push(wait_for_score(seat, position))
+    scores.append(score_sample(path, seat, position))
     record_patiently(path, seat, scores)
   }
 
@@ -92,7 +93,8 @@ fn greeting(seat: Seat) -> Text {
   }
 
   codes = seat.ticket.codes.map(code => "{code}").join(" ")
-  "{welcome}\nYour samples, in order: {codes}\nType q to leave.\n\n"
+  going_back = if seat.plan.ballot is none { "" } else { ", or b to go back" }
+  "{welcome}\nYour samples, in order: {codes}\nType q to leave{going_back}.\n\n"
 }
 
 fn ask_for_id() -> TasterId {
@@ -101,28 +103,96 @@ fn ask_for_id() -> TasterId {
   }
 }
 
-fn wait_for_score(seat: Seat, position: Size) -> Int {
-  tasks.limit_waits(seat.plan.idle_limit, () => ask_for_score(seat, position)) catch io.Error {
-    reason: :busy | :canceled,
-    ..,
-  } {
+// Returns the scores that the taster keeps for this sample.
+fn score_sample(path: Path, seat: Seat, position: Size) -> List<Int> {
+  codes = seat.ticket.codes
+  heading = "Sample {position + 1} of {codes.size}: taste {codes[position]}"
+  ballot = seat.plan.ballot
+    else return [before_idle(seat, () => ask_for_only_score(heading, seat.plan.top_score))]
+
+  io.write_stdout("{heading}.\n")
+  fill_in(path, seat, ballot)
+}
+
+fn ask_for_only_score(heading: Str, top: TopScore) -> Int {
+  claim if succeeds { 1 <= result <= top }
+
+  loop {
+    answer = ask_or_leave("{heading}, and score it from 1 to {top}: ")
+    if accept_score(answer, top) is some(score) { return score }
+  }
+}
+
+// The answers that restart the idle limit.
+type Progress = scored(Int) | kept
+
+fn fill_in(path: Path, seat: Seat, ballot: Ballot) -> List<Int> {
+  var draft = List<Int>()
+  loop {
+    match before_idle(seat, () => ask_until_progress(ballot, edit draft)) {
+      :scored(score) => draft.push(score)
+      :kept => return draft
+    }
+
+    // This only shows that the taster is still here, since the score may yet be taken back.
+    record_patiently(path, seat, [])
+  }
+}
+
+// Asks the first question that the draft has no score for, or else whether to keep it. Going back
+// happens in here, so that it doesn't restart the idle limit.
+fn ask_until_progress(ballot: Ballot, edit draft: List<Int>) -> Progress {
+  loop {
+    if ballot.get(draft.size) is some(question) {
+      if ask_question(question, can_go_back: draft.size > 0) is some(score) {
+        return :scored(score)
+      }
+    } else if ask_to_keep(draft) {
+      return :kept
+    }
+
+    _ = draft.pop()
+  }
+}
+
+// Returns none if the taster goes back.
+fn ask_question(question: Question, can_go_back: Bool) -> Int? {
+  loop {
+    answer = ask_or_leave("{question.name}, from 1 to {question.top}: ")
+    if can_go_back and answer is "b" | "B" { return none }
+    if accept_score(answer, question.top) is some(score) { return score }
+  }
+}
+
+// Returns false if the taster goes back.
+fn ask_to_keep(draft: [Int]) -> Bool {
+  given = draft.map(score => "{score}").join(", ")
+  loop {
+    match ask_or_leave("You gave {given}. Type y to keep, or b to go back: ") {
+      "y" | "Y" => return true
+      "b" | "B" => return false
+      else => io.write_stdout("Please type y or b.\n")
+    }
+  }
+}
+
+// Tells the taster if their answer isn't a score.
+fn accept_score(answer: Str, top: TopScore) -> Int? {
+  if answer.to_int() is some(score) and 1 <= score <= top { return score }
+  io.write_stdout("Please type a whole number from 1 to {top}.\n")
+  none
+}
+
+fn before_idle<R: Owned>(seat: Seat, asking: fn() -> R fails Departure | io.Error) -> R {
+  tasks.limit_waits(seat.plan.idle_limit, asking) catch io.Error { reason: :busy | :canceled, .. } {
     fail Departure.idle
   }
 }
 
-fn ask_for_score(seat: Seat, position: Size) -> Int {
-  claim if succeeds { 1 <= result <= seat.plan.top_score }
-
-  codes = seat.ticket.codes
-  top = seat.plan.top_score
-  loop {
-    answer = ask(
-      "Sample {position + 1} of {codes.size}: taste {codes[position]}, and score it from 1 to {top}: "
-    )
-    if answer is "q" | "Q" { fail Departure.left }
-    if answer.to_int() is some(score) and 1 <= score <= top { return score }
-    io.write_stdout("Please type a whole number from 1 to {top}.\n")
-  }
+fn ask_or_leave(prompt: Str) -> Text {
+  answer = ask(prompt)
+  if answer is "q" | "Q" { fail Departure.left }
+  answer
 }
 
 // This reads no further than the line, which leaves the rest of a pipe for the next taster's booth.

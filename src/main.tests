@@ -203,9 +203,7 @@ const ballot_study = `{"plan":{"products":2,"top_score":9,"idle_limit":600000,`
 
 test "a ballot's results have a table of means for each question, and a row for each score"
     with scenarios {
-  with_machine(() => {
-    write_file("s/study.json", ballot_study)
-    write_file("s/study-key.json", first_key)
+  with_ballot_study(() => {
     expect run_command("scores s").stdout
       == ballot_scores_header
         + "Ann,1,1,1,131,Oat,,Aroma,20\nAnn,1,1,1,131,Oat,,Body,5\n"
@@ -817,6 +815,118 @@ test "whatever fails, a taster who's told that they've finished has their scores
     has_finished = run_command("booth s Ann").stderr.contains("already finished")
     scenarios.power_loss()
     expect run_command("scores s").stdout.lines().size == if has_finished { 3 } else { 1 }
+  })
+}
+
+// Runs the scene with a study that asks about Aroma and Body, and that Ann has completed.
+fn with_ballot_study(scene: fn()) {
+  with_machine(() => {
+    write_file("s/study.json", ballot_study)
+    write_file("s/study-key.json", first_key)
+    scene()
+  })
+}
+
+const aroma_prompt = "Aroma, from 1 to 20: "
+const body_prompt = "Body, from 1 to 5: "
+
+fn keep_prompt(scores: Str) -> Text { "You gave {scores}. Type y to keep, or b to go back: " }
+
+fn scores_of(taster: Str) -> Text {
+  rows = run_command("scores s").stdout
+  rows.lines()
+    .filter(row => row.starts_with("{taster},"))
+    .filter_map(row => row.cut_last(',').1)
+    .join(" ")
+}
+
+fn head_count() -> Text {
+  run_command("report s").stdout.cut('\n').0.trim_prefix("Tasters: ")
+}
+
+test "a booth asks each question, and goes back as far as the sample's first" with scenarios {
+  with_ballot_study(() => {
+    typed = "b y 20 6 y 5 3 B b b 12 4 Y b 1 b 2 3 y "
+    retry_aroma = "Please type a whole number from 1 to 20.\n{aroma_prompt}"
+    retry_body = "Please type a whole number from 1 to 5.\n{body_prompt}"
+    expect run_command("booth s Bob", input: typed.replace(" ", "\n")) == CommandResult {
+      stdout: "Welcome.\n{codes_label}243 280\nType q to leave, or b to go back.\n\n"
+        + "Sample 1 of 2: taste 243.\n{aroma_prompt}{retry_aroma.repeat(2)}"
+        + "{body_prompt}{retry_body.repeat(2)}"
+        + "{keep_prompt("20, 5")}Please type y or b.\n{keep_prompt("20, 5")}"
+        + "{body_prompt}{aroma_prompt}{retry_aroma}{body_prompt}{keep_prompt("12, 4")}"
+        + "Sample 2 of 2: taste 280.\n{aroma_prompt}{retry_aroma}"
+        + "{body_prompt}{aroma_prompt}{body_prompt}{keep_prompt("2, 3")}"
+        + "\nYour scores are saved. Thank you!\n",
+    }
+
+    expect scores_of("Bob") == "12 4 2 3"
+  })
+}
+
+test "leaving at any prompt before the last y abandons the session" with scenarios {
+  (way, answered) = (each(Leaving.all), each(0..=5))
+  with_ballot_study(() => {
+    bob = sit_down("Bob")
+    bob.type_text("1\n2\ny\n3\n4\n".first_bytes(2 * answered))
+    wait(1s)
+    expect head_count() == "1 completed, 1 live, 0 abandoned"
+    leave(bob, way)
+    expect head_count() == "1 completed, 0 live, 1 abandoned" and scores_of("Bob") == ""
+    expect taste("Bob", "9 5 y 8 5 y") == ["243", "280"] and scores_of("Bob") == "9 5 8 5"
+  })
+}
+
+test "each score and each y restarts the idle limit, for the other booths too" with scenarios {
+  with_ballot_study(() => {
+    bob = sit_down("Bob")
+    for typed in ["1", "b\n2", "3", "y", "4", "5", "b\n1"] {
+      bob.type_text("{typed}\n")
+      wait(9m)
+      expect head_count() == "1 completed, 1 live, 0 abandoned"
+      expect run_command("booth s Bob").stderr == "That ID is in use at another booth.\n"
+    }
+
+    bob.type_text("y\n")
+    expect bob.wait_for_exit(5s) == 0 and scores_of("Bob") == "2 3 4 1"
+  })
+}
+
+test "going back doesn't restart the idle limit, and nor does a wrong answer" with scenarios {
+  (given, typed) = (each("", "1\n", "1\n2\n"), each("b\n", "99\n"))
+  with_ballot_study(() => {
+    bob = sit_down("Bob")
+    bob.type_text(given)
+    for _ in 0..3 {
+      wait(199s)
+      bob.type_text(typed)
+    }
+
+    expect bob.exit_code() is none and head_count() == "1 completed, 1 live, 0 abandoned"
+    scenarios.move_clock(5s)  // The report goes by the date, and the booth by its own timer.
+    expect head_count() == "1 completed, 0 live, 1 abandoned" and bob.exit_code() is none
+    expect bob.wait_for_exit(5s) == 1 and bob.stderr().contains("No score came in time")
+  })
+}
+
+test "on a terminal, what's typed ahead neither answers a question nor keeps a sample"
+    with scenarios {
+  with_ballot_study(() => {
+    bob = start_command("booth s Bob", has_terminal: true)
+    for _ in 0..2 {
+      for (prompt, keys) in [
+        (aroma_prompt, "3\r3\r"),
+        (body_prompt, "4\ry\r"),
+        ("go back: ", "b\rb\r"),
+        (body_prompt, "5\r"),
+        ("go back: ", "y\r1\r"),
+      ] {
+        expect becomes_true(5s, () => bob.stdout().ends_with(prompt))
+        bob.type_text(keys)
+      }
+    }
+
+    expect bob.wait_for_exit(5s) == 0 and scores_of("Bob") == "3 5 3 5"
   })
 }
 

@@ -9,8 +9,8 @@
 // whether its booth is running, and a booth that crashes has nothing to clean up.
 import io
 import json { Json }
-import ./plan { Plan }
-import ./study { Study, Ticket }
+import ./plan { Ballot, Plan }
+import ./study { Refusal, Study, Ticket }
 
 // A turn takes milliseconds, so a wait this long means that its holder is stuck.
 const lock_wait = 30s
@@ -39,6 +39,15 @@ pub fn create(folder: Path, study: Study, names: [Text]) {
 pub fn read_study(folder: Path) -> Study {
   _lock = lock_to_read(folder)
   load_as_of(folder, Clock.now())
+}
+
+// The ballot is made under the lock, so that it's checked against the study that it's saved in.
+pub fn set_ballot<E>(folder: Path, make: fn(Study) -> Ballot fails E) -> Ballot {
+  change(folder, (edit study, _) => {
+    ballot = make(study)
+    study.set_ballot(ballot)
+    ballot
+  })
 }
 
 // A booth's place in the study. Dropping it abandons the session, unless that's been completed.
@@ -76,7 +85,10 @@ pub fn record(folder: Path, seat: Seat, scores: [Int]) {
   }
 
   change(folder, (edit study, now) => {
-    if study.plan != seat.plan { fail Problem.replaced_study }
+    if study.plan != Plan { ..seat.plan, ballot: study.plan.ballot } { fail Problem.replaced_study }
+
+    // The ballot can only have changed after this session was abandoned.
+    if study.plan.ballot != seat.plan.ballot { fail Refusal.session_ended }
 
     // allow(slow-guard): a session has a handful of scores, and the save costs far more.
     study.record(seat.ticket, scores, now)

@@ -3,9 +3,10 @@ import io
 import random
 import unicode
 import uuid
+import ./ballot
 import ./design
 import ./folder
-import ./plan { IdleLimit, Plan, TopScore }
+import ./plan { Ballot, IdleLimit, Plan, TopScore }
 import ./report
 import ./results
 import ./spelling
@@ -28,6 +29,25 @@ pub fn init(path: Path, names: Names, top_score: TopScore, idle_limit: IdleLimit
   folder.create(path, study, names)
   orders = study.plan.order_count()
   io.write_stdout("Created {orders} serving orders. Aim for a multiple of {orders} tasters.\n")
+}
+
+pub fn set_ballot(path: Path, typed: [Text]) {
+  require typed.size > 0
+
+  saved = folder.set_ballot(path, study => {
+    ballot.parse(typed, study.plan.top_score, folder.read_names(path, study))
+  })
+
+  io.write_stdout(ballot_text(saved))
+}
+
+pub fn print_ballot(path: Path) {
+  io.write_stdout(ballot_text(folder.read_study(path).plan.ballot))
+}
+
+fn ballot_text(present: Ballot?) -> Text {
+  questions = present else return "No ballot.\n"
+  questions.map(question => "{question.name}: 1 to {question.top}\n").join("")
 }
 
 // Prints what to put in each cup, for the kitchen.

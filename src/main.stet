@@ -3,14 +3,16 @@
 import cli
 import io
 import system
+import ./ballot { BadQuestion }
 import ./booth
 import ./folder
 import ./leader
 import ./plan { IdleLimit, TopScore }
-import ./study { carries_on }
+import ./study { TastingHasBegun, carries_on }
 
 // Whatever a command saves keeps the orders, codes and completed sessions of the study that it
-// loaded, and revives no abandoned session. Only a folder that has no study gets a fresh one.
+// loaded, revives no abandoned session, and changes no ballot under a live or completed one. Only a
+// folder that has no study gets a fresh one.
 claim before folder.save(_, now) {
   (last folder.load_as_of returned was and carries_on(was, now))
     or last folder.has_study returned false
@@ -38,6 +40,8 @@ claim before Clock.now inside folder.change, folder.read_study {
 // Gives tasters at independent booths balanced serving orders.
 type Command =
   | init(folder: cli.File, products: leader.Names, Settings)  // set up a study in a shared folder
+  // set the questions for each sample, as NAME or NAME:TOP, or print them
+  | ballot(folder: cli.File, questions: List<Text>)
   | sheet(folder: cli.File)  // print each order's codes and products, for the kitchen
   | booth(folder: cli.File, taster: booth.TasterId?)  // run one taster's session
   | report(folder: cli.File)  // print the mean scores, and any imbalance that remains
@@ -55,6 +59,8 @@ fn run(command: Command) -> u8 {
   match command {
     :init(place, products, settings) =>
       leader.init(place.path(), products, settings.scale, settings.idle)
+    :ballot(place, questions) if questions.is_empty() => leader.print_ballot(place.path())
+    :ballot(place, questions) => leader.set_ballot(place.path(), questions)
     :sheet(place) => leader.print_sheet(place.path())
     :scores(place) => leader.print_scores(place.path())
     :report(place) => leader.print_report(place.path())
@@ -64,12 +70,17 @@ fn run(command: Command) -> u8 {
   0
 }
 
-fn report_failure(message: Str) -> u8 { io.report(1, "tasting: {system.unquoted_line(message)}") }
+fn report_failure(message: Str, code: u8 = 1) -> u8 {
+  io.report(code, "tasting: {system.unquoted_line(message)}")
+}
 
 fn main() -> u8 {
   command = cli.read<Command>("tasting") catch e { return cli.report(e) }
   run(command) catch failure {
     match failure {
+      BadQuestion(bad) =>
+        report_failure("bad question \"{bad.typed}\": {bad.flaw.message}", code: 2)
+      TastingHasBegun(_) => report_failure("the tasting has begun")
       folder.Problem(problem) => report_failure(problem.message)
       io.Error(error) => report_failure(error.unquoted())
     }

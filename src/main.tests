@@ -858,7 +858,7 @@ test "a booth asks each question, and goes back as far as the sample's first" wi
         + "{body_prompt}{aroma_prompt}{retry_aroma}{body_prompt}{keep_prompt("12, 4")}"
         + "Sample 2 of 2: taste 280.\n{aroma_prompt}{retry_aroma}"
         + "{body_prompt}{aroma_prompt}{body_prompt}{keep_prompt("2, 3")}"
-        + "\nYour scores are saved. Thank you!\n",
+        + thanks,
     }
 
     expect scores_of("Bob") == "12 4 2 3"
@@ -1027,6 +1027,134 @@ test "a question can't add a column or a formula to the scores" with scenarios {
       `Ann,1,1,1,CODE,Oat,,"Sweet, ""dry""",2`,
       `"Ann","1","1","1","CODE","Oat","","'-10% sugar","3"`,
     ]
+  })
+}
+
+const milk_id = "c88f03df-a29f-4149-a5bf-cf6b3b3ec358"
+
+const milk_study = `{"plan":{"id":"ID","products":3,"top_score":9,"idle_limit":600000,"codes":[`
+  + `[551,345,917],[415,600,576],[895,110,704],[442,493,928],[495,416,307],[172,595,215]]},`
+  + `"tasters":{},"sessions_started":0}`
+
+const milk_key = `{"study_id": "ID", "products": ["Oat", "Soy", "Rice"]}`
+
+// What a booth shows, given the prompts of each sample.
+fn ballot_screen(codes: [Int], prompts: [Text]) -> Text {
+  var screen = "Welcome.\n{codes_label}{spaced(codes)}\nType q to leave, or b to go back.\n\n"
+  for at, code in codes {
+    screen.add("Sample {at + 1} of {codes.size}: taste {code}.\n{prompts[at]}")
+  }
+
+  screen
+}
+
+const thanks = "\nYour scores are saved. Thank you!\n"
+
+test "a study from before there were ballots takes one, and runs to its results" with scenarios {
+  (aroma, coating) = ("Aroma, from 1 to 9: ", "Mouth coating, from 1 to 5: ")
+  both = aroma + coating
+  with_machine(() => {
+    write_file("milk/study.json", milk_study.replace("ID", milk_id))
+    write_file("milk/study-key.json", milk_key.replace("ID", milk_id))
+    refused = run_command("ballot milk Aroma 'Coating, OAT-like:5'")
+    expect refused.exit_code == 2 and refused.stdout == "" and refused.stderr.contains("OAT-like")
+    expect run_command("ballot milk Aroma 'Mouth coating:5'")
+      == CommandResult { stdout: "Aroma: 1 to 9\nMouth coating: 1 to 5\n" }
+
+    ann = ballot_screen(
+      [551, 345, 917],
+      [
+        both + keep_prompt("7, 3"),
+        "{both}Please type a whole number from 1 to 5.\n{coating}{keep_prompt("4, 5")}",
+        "{both}{keep_prompt("8, 1")}Please type y or b.\n{keep_prompt("8, 1")}",
+      ],
+    )
+    expect run_command("booth milk Ann", input: "7\n3\ny\n4\n6\n5\ny\n8\n1\n8\nY\n")
+      == CommandResult { stdout: ann + thanks }
+
+    bob = run_command("booth milk Bob", input: "1\n1\ny\n1\n1\ny\n1\n1\nq\n")
+    expect bob.exit_code == 1 and bob.stderr.contains("left")
+    expect bob.stdout == ballot_screen([415, 600, 576], List.filled(3, both + keep_prompt("1, 1")))
+
+    cy = ballot_screen(
+      [415, 600, 576],
+      [
+        "{both}{keep_prompt("2, 2")}{coating}{both}{keep_prompt("5, 1")}",
+        "{aroma}Please type a whole number from 1 to 9.\n{both}{keep_prompt("9, 2")}",
+        "{both}{keep_prompt("6, 3")}{coating}{keep_prompt("6, 4")}",
+      ],
+    )
+    expect run_command("booth milk Cy", input: "2\n2\nb\nB\n5\n1\ny\nb\n9\n2\ny\n6\n3\nb\n4\ny\n")
+      == CommandResult { stdout: cy + thanks }
+
+    expect run_command("ballot milk 'Mouth coating:5' Aroma") == failure("the tasting has begun")
+    report = """
+      Tasters: 2 completed, 0 live, 1 abandoned
+
+      Aroma from 1 to 9, in completed sessions
+      Product  Scores  Mean
+      Oat           2  6.50
+      Soy           2  4.50
+      Rice          2  8.50
+
+      Mouth coating from 1 to 5, in completed sessions
+      Product  Scores  Mean
+      Oat           2  3.50
+      Soy           2  3.00
+      Rice          2  1.50
+
+      Orders
+      Order  Completed  Live  Abandoned  Short  Products
+      1              1     0          0      0  Oat, Soy, Rice
+      2              1     0          1      0  Soy, Rice, Oat
+      3              0     0          0      1  Rice, Oat, Soy
+      4              0     0          0      1  Rice, Soy, Oat
+      5              0     0          0      1  Oat, Rice, Soy
+      6              0     0          0      1  Soy, Oat, Rice
+
+      Times served in each position
+      Product  1  2  3
+      Oat      1  0  1
+      Soy      1  1  0
+      Rice     0  1  1
+
+      Times served straight after each product
+      Product  after Oat  after Soy  after Rice
+      Oat              -          0           1
+      Soy              1          -           0
+      Rice             0          2           -
+
+      Imbalance that remains
+      Table         Fewest  Most  Gap
+      Positions          0     1    1
+      Predecessors       0     2    2
+
+      Evening out the orders takes 4 more completed sessions.
+
+      Unfinished
+      Taster  Order  Session
+      Bob         2  abandoned
+
+      """
+    expect run_command("report milk") == CommandResult { stdout: report }
+
+    scores = """
+      taster,attempt,order,position,code,product,previous,question,score
+      Ann,1,1,1,551,Oat,,Aroma,7
+      Ann,1,1,1,551,Oat,,Mouth coating,3
+      Ann,1,1,2,345,Soy,Oat,Aroma,4
+      Ann,1,1,2,345,Soy,Oat,Mouth coating,5
+      Ann,1,1,3,917,Rice,Soy,Aroma,8
+      Ann,1,1,3,917,Rice,Soy,Mouth coating,1
+      Cy,1,2,1,415,Soy,,Aroma,5
+      Cy,1,2,1,415,Soy,,Mouth coating,1
+      Cy,1,2,2,600,Rice,Soy,Aroma,9
+      Cy,1,2,2,600,Rice,Soy,Mouth coating,2
+      Cy,1,2,3,576,Oat,Rice,Aroma,6
+      Cy,1,2,3,576,Oat,Rice,Mouth coating,4
+
+      """
+    expect run_command("scores milk") == CommandResult { stdout: scores }
   })
 }
 

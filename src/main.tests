@@ -834,8 +834,9 @@ const body_prompt = "Body, from 1 to 5: "
 fn keep_prompt(scores: Str) -> Text { "You gave {scores}. Type y to keep, or b to go back: " }
 
 fn scores_of(taster: Str) -> Text {
-  rows = run_command("scores s").stdout
-  rows.lines()
+  scores = run_command("scores s")
+  expect scores.exit_code == 0
+  scores.stdout.lines()
     .filter(row => row.starts_with("{taster},"))
     .filter_map(row => row.cut_last(',').1)
     .join(" ")
@@ -1027,6 +1028,119 @@ test "a question can't add a column or a formula to the scores" with scenarios {
       `Ann,1,1,1,CODE,Oat,,"Sweet, ""dry""",2`,
       `"Ann","1","1","1","CODE","Oat","","'-10% sugar","3"`,
     ]
+  })
+}
+
+test "a taster who arrives as a ballot is set gets that ballot, or has it refused" with scenarios {
+  earlier = each("", "Body Aroma")
+  with_study("Oat Soy", () => {
+    expect run_command("ballot s {earlier}").exit_code == 0
+    (setting, tasting, typed) = ("ballot s Aroma Body", "booth s Ann", "1\n2\ny\n3\n4\ny\n")
+    reads: List<Text> = ["ballot s", "scores s"]
+    if each(false, true) {
+      check_concurrent(setting, tasting, reads, second_input: typed)
+    } else {
+      check_concurrent(tasting, setting, reads, first_input: typed)
+    }
+  })
+}
+
+test "whatever fails, a ballot is replaced whole or not at all" with scenarios {
+  with_study("Oat Soy", () => {
+    expect run_command("ballot s Sweet").exit_code == 0
+    check_all_or_nothing("ballot s Aroma Body:5", reads: ["ballot s", "sheet s"])
+  })
+}
+
+test "whatever fails, a ballot's scores count in full or not at all" with scenarios {
+  with_study("Oat Soy", () => {
+    expect run_command("ballot s Aroma Body").exit_code == 0
+    ann = simulate(() => run_command("booth s Ann", input: "1\n2\ny\n3\n9\nb\n4\ny\n"))
+    scenarios.power_loss()
+    saved = scores_of("Ann")
+    expect saved == "1 2 3 4" or (saved == "" and not ann.stdout.contains(thanks))
+  })
+}
+
+type Keystroke = number(Mark) | y | b
+
+// Any typing, and then enough to finish from wherever that leaves the taster.
+data Sitting { keys: List<Keystroke>, stays: Bool } where keys.size <= 30
+
+fn Sitting.typing(self) -> List<Keystroke> {
+  var keys = copy @keys
+  if @stays {
+    for _ in 0..2 { keys.extend([:number(1), :number(2), :number(3), :y]) }
+  }
+
+  keys
+}
+
+// A model of the booth. It returns the scores that are kept, unless two samples never are.
+fn kept_scores(tops: [Int], keys: [Keystroke]) -> List<Int>? {
+  var kept = List<Int>(), given = List<Int>()
+  for key in keys {
+    match key {
+      :number(mark) => if given.size < tops.size and mark <= tops[given.size] { given.push(mark) }
+      :b => _ = given.pop()
+      :y => if given.size == tops.size { kept.append(replace(edit given, [])) }
+    }
+
+    if kept.size == 2 * tops.size { return kept }
+  }
+
+  none
+}
+
+type SmallTop = Int where 3 <= it <= 9
+type Tops = List<SmallTop> where 1 <= it.size <= 3
+
+fn balance_tables(folder: Str) -> Text {
+  report = run_command("report {folder}").stdout
+  report.cut_text("\nOrders\n").1 else panic("a report has its orders")
+}
+
+test "any typing gives the scores that were kept, and the balance of a study with no ballot" (
+  tops: Tops,
+  sittings: [Sitting; 3],
+) with scenarios {
+  with_study("Oat Soy", () => {
+    for file in ["study.json", "study-key.json"] {
+      write_file("plain/{file}", contents_of("s/{file}"))
+    }
+
+    questions = List.filled_by(tops.size, at => "Q{at}:{tops[at]}")
+    expect run_command("ballot s {questions.join(" ")}").exit_code == 0
+
+    // Each taster does the same in the plain study, whose rows then say what they were served.
+    var all_kept = List<Int>()
+    for person, sitting in sittings {
+      keys = sitting.typing()
+      input = keys
+        .map(key => match key {
+          :number(mark) => "{mark}\n"
+          :y => "y\n"
+          :b => "b\n"
+        })
+        .join("")
+      kept = kept_scores(tops.map(top => Int(top)), keys)
+      booth = run_command("booth s T{person}", input: input)
+      plain = run_command("booth plain T{person}", input: if kept is none { "" } else { "1\n1\n" })
+      expect booth.exit_code == plain.exit_code
+      expect codes_shown(booth.stdout) == codes_shown(plain.stdout)
+      all_kept.append(kept else [])
+    }
+
+    var rows = copy ballot_scores_header
+    served = run_command("scores plain").stdout
+    for sample, row in served.lines()[1..] {
+      for at in 0..tops.size {
+        rows.add("{row.cut_last(',').0},Q{at},{all_kept[sample * tops.size + at]}\n")
+      }
+    }
+
+    expect run_command("scores s").stdout == rows
+    expect balance_tables("s") == balance_tables("plain")
   })
 }
 

@@ -16,6 +16,20 @@ pub data BadQuestion { typed: Text, flaw: Flaw }
 // Reads questions that are written as NAME or NAME:TOP, and fails at the first bad one.
 pub fn parse(typed: [Text], default_top: TopScore, products: [Text]) -> Ballot {
   require typed.size > 0
+  claim if succeeds { result.size == typed.size }
+
+  // No question repeats another, or names a product.
+  claim if succeeds {
+    every later, question in result {
+      every earlier in 0..later { reading(result[earlier].name) != reading(question.name) }
+    }
+  }
+
+  claim if succeeds {
+    every question in result {
+      every product in products { not spelling.mentions(question.name, product) }
+    }
+  }
 
   var questions = List<Question>(), seen = Set<Text>()
   for text in typed {

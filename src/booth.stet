@@ -4,7 +4,7 @@ import system
 import tasks
 import unicode
 import ./folder { Seat }
-import ./plan { Ballot, Question, TopScore }
+import ./plan { Ballot, Question, TopScore, fits_ballot }
 import ./spelling
 import ./study
 
@@ -47,12 +47,21 @@ fn serve(path: Path, taster: TasterId?) {
     any record_patiently(_, seat, scores) returned _ { scores.size == seat.plan.score_count() }
   }
 
+  // With a ballot, scores are only sent to the study straight after a y.
+  claim before record_patiently(_, seat, scores) {
+    seat.plan.ballot is none
+      or scores.is_empty()
+      or (last ask returned answer and answer is "y" | "Y")
+  }
+
   name = taster else ask_for_id()
   seat = folder.take_seat(path, unicode.trim(name))
   io.write_stdout(greeting(seat))
 
   var scores = List<Int>()
   for position in 0..seat.ticket.codes.size {
+    invariant scores.size == position * seat.plan.question_count()
+
     scores.append(score_sample(path, seat, position))
     record_patiently(path, seat, scores)
   }
@@ -105,6 +114,8 @@ fn ask_for_id() -> TasterId {
 
 // Returns the scores that the taster keeps for this sample.
 fn score_sample(path: Path, seat: Seat, position: Size) -> List<Int> {
+  claim if succeeds { result.size == seat.plan.question_count() }
+
   codes = seat.ticket.codes
   heading = "Sample {position + 1} of {codes.size}: taste {codes[position]}"
   ballot = seat.plan.ballot
@@ -127,8 +138,14 @@ fn ask_for_only_score(heading: Str, top: TopScore) -> Int {
 type Progress = scored(Int) | kept
 
 fn fill_in(path: Path, seat: Seat, ballot: Ballot) -> List<Int> {
+  // These are the scores that the taster agreed to keep.
+  claim if succeeds { last ask_to_keep(shown) returned true and shown == result }
+  claim if succeeds { fits_ballot(result, ballot) }
+
   var draft = List<Int>()
   loop {
+    invariant draft.size <= ballot.size and fits_ballot(draft, ballot[..draft.size])
+
     match before_idle(seat, () => ask_until_progress(ballot, edit draft)) {
       :scored(score) => draft.push(score)
       :kept => return draft

@@ -34,6 +34,13 @@ pub fn init(path: Path, names: Names, top_score: TopScore, idle_limit: IdleLimit
 pub fn set_ballot(path: Path, typed: [Text]) {
   require typed.size > 0
 
+  // The ballot that's set is one that was checked against this study's products.
+  claim before Study.set_ballot(study, questions) {
+    any folder.read_names(_, named) returned names {
+      named.plan == study.plan and ballot.parse(typed: typed, products: names) returned questions
+    }
+  }
+
   saved = folder.set_ballot(path, study => {
     ballot.parse(typed, study.plan.top_score, folder.read_names(path, study))
   })

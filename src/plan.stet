@@ -43,6 +43,12 @@ pub fn Plan.are_in_scale(self, scores: [Int]) -> Bool {
 // How many scores a completed session has.
 pub fn Plan.score_count(self) -> Int { @products * @question_count() }
 
+// A sample has one score for each question, within that question's scale.
+pub spec fn fits_ballot(scores: [Int], questions: [Question]) -> Bool {
+  scores.size == questions.size
+    and every at, question in questions { 1 <= scores[at] <= question.top }
+}
+
 pub spec fn has_no_repeats(codes: [List<Int>]) -> Bool {
   codes.flat_map(row => row).all_distinct(code => code)
 }

@@ -1,7 +1,7 @@
 // The scores of the completed sessions. All that the leader is told about products comes from here.
 import csv
 import ./design { ProductCount }
-import ./plan { Ballot }
+import ./plan { Ballot, fits_ballot }
 import ./study { Study, Taster }
 
 // One scored sample. `previous` is the product that was tasted just before it.
@@ -30,6 +30,15 @@ pub fn ratings(study: Study) -> List<Rating> {
   claim lists_each_sample(study, study.tasters.values(), result)
 
   claim counts_sessions(study.plan.products, study.tasters.values(), result)
+
+  // No question is left without a score, or has one that's off its scale.
+  claim every rating in result {
+    if study.plan.ballot is some(ballot) {
+      fits_ballot(rating.scores, ballot)
+    } else {
+      rating.scores is [score] and 1 <= score <= study.plan.top_score
+    }
+  }
 
   tasters = study.tasters.values()
   var rated = List<Rating>()

@@ -120,6 +120,13 @@ test "the leader's commands refuse any key but the study's own" with scenarios {
   })
 }
 
+test "a key that's edited by hand is believed" with scenarios {
+  with_study("Oot Soy", () => {
+    write_file("s/study-key.json", contents_of("s/study-key.json").replace("Oot", "Oat"))
+    expect products_of(1) == ["Oat", "Soy"]
+  })
+}
+
 // These files are as the first version saved them, with no ID.
 const first_key = `{"products":["Oat","Soy"]}`
 
@@ -493,6 +500,14 @@ test "a taster who comes back with an ID that looks the same is the same taster"
   })
 }
 
+test "any ID starts a session, even q or a stray score" with scenarios {
+  id = each("q", "5")
+  with_study("Oat Soy", () => {
+    expect run_command("booth s", input: "{id}\n1\n2\n").exit_code == 0
+    expect saved_scores() == ["{id}:1", "{id}:2"]
+  })
+}
+
 test "an ID with nothing to see is blank" with scenarios {
   with_study("Oat Soy", () => {
     expect run_command("booth s \u{200b}", input: "1\n2\n").exit_code == 2
@@ -668,6 +683,18 @@ test "a booth gives up on a full disk at the idle limit" with scenarios {
     ann.type_text("7\n")
     expect ann.wait_for_exit(65s) == 1
     expect run_command("report s").stdout.starts_with("Tasters: 0 completed, 0 live, 1 abandoned\n")
+  })
+}
+
+test "time that's lost to a failing disk counts against the idle limit" with scenarios {
+  with_study("Oat Soy", () => {
+    ann = sit_down("Ann")
+    wait(9m)
+    set_disk_fault(:full)
+    ann.type_text("7\n")
+    wait(2m)
+    set_disk_fault(:ok)
+    expect ann.wait_for_exit(5s) == 1 and ann.stderr().contains("This session has ended")
   })
 }
 

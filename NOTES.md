@@ -41,8 +41,8 @@ None.
 - A question's name can't look blank, have a colon or control characters, or repeat another. Nor can
   it contain a product's name with no letter or digit straight before or after. Names are compared as
   tasters' IDs are, and an accent is part of its letter. Spaces around a name or a TOP are dropped.
-- A bad question is refused before a tasting that has begun is, and a refusal changes nothing. A taster
-  who arrives as a ballot is set either gets that ballot, or has it refused.
+- A bad question exits 2 even if the tasting has begun, and a refusal changes nothing. If a taster
+  arrives as a ballot is being set, either they get that ballot or it's refused.
 - A ballot can be replaced, but not removed. Setting one needs the key, and printing it doesn't.
 - On a terminal, only what's typed after a prompt appears can answer it, and what's left when a booth
   ends is dropped. Answers from a pipe or a file are all read, in turn.

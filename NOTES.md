@@ -1,7 +1,12 @@
 # Notes
 
 ## Open questions about the spec
-None.
+- Should `rename` take a new name that a question on the ballot contains, such as Oatt to Oat when the
+  booths ask about `Oat flavor`? The ticket doesn't list that refusal, but the booths would then show a
+  product's name (rule 5). So it's refused, even when everyone has finished, since a study is never
+  closed to new tasters.
+- Should it take a new name that has one of the study's codes as a number, such as `Batch 551`? That
+  code would no longer be blind, and codes can't change (rule 11). So that's refused too.
 
 ## Rules that must always hold
 1. Over a full set of orders, every product is served equally often in each position, and equally
@@ -19,6 +24,9 @@ None.
    within that question's scale. A completed session has exactly one for each.
 9. The ballot never changes under a live or completed session.
 10. A ballot changes nobody's order or codes, and no count in the tables of imbalance.
+11. Renaming changes no order, code, question, session or score.
+12. A rename that's cut short leaves the old name or the new one, and two renames of different products
+    at the same moment don't undo each other.
 
 ## Other rules
 - Among equally covered orders, a new taster gets the one with the lowest number.
@@ -57,8 +65,16 @@ None.
   would. `init` never replaces a study.
 - A study and its key share a random ID, and a command that needs the key refuses one that has another.
   A study from before there were IDs takes any key that's as old and has the right number of names.
-- A key that's edited by hand is believed. So a typo can be mended, but the names have to stay in their
-  order, and a ballot isn't checked against them again.
+- A key that's edited by hand is believed. Its names have to stay in their order, and aren't checked
+  against the ballot or the codes. If two of them read the same, `rename` picks the one that's spelled
+  exactly as OLD, or else the first.
+- `rename` finds OLD as products' names are compared, and keeps NEW as it's typed. The line that it
+  prints has U+FFFD for any control character, as the sheet does.
+- `rename` exits 2 if OLD isn't a product, or else if NEW looks blank, reads the same as another
+  product, is named by a question or has a code as a number. Those last two don't apply to another
+  spelling of the same name, which gives nothing more away. A missing or damaged study or key is
+  reported before any of these.
+- If a product is renamed as a ballot is being set, the later of the two is checked against the earlier.
 - A mean is given to the nearest hundredth, and a half goes up.
 - The report counts each taster once, by their latest session. In the CSV, `attempt` is above 1 for
   someone who had abandoned a session, and so may have tasted some samples before.

@@ -121,7 +121,7 @@ fn deal(pool: [Int], rows: Size, width: Size) -> List<List<Int>> {
 }
 
 // Recipes are often known by a number, as in "Batch 317", and that number wouldn't be a blind code.
-fn numbers_in(name: Str) -> List<Int> {
+pub fn numbers_in(name: Str) -> List<Int> {
   var ascii = ""
   for char in spelling.as_seen(name).chars {
     if unicode.digit_value(char) is some(digit) { ascii.add_int(digit) } else { ascii.push(' ') }

@@ -1,18 +1,24 @@
 // Corrects a product's name. A study knows its products only by their places in the list of names.
+import ./plan { Plan, numbers_in }
 import ./spelling { reading }
 
 pub table Flaw | message: Str {
   unknown      | "no product has that name"
   blank        | "it can't be blank"
   repeated     | "another product has that name"
+  in_question  | "it's in one of the ballot's questions, which booths show"
+  has_code     | "it has a number that's one of the codes, which booths show"
 }
 
 pub data BadName { typed: Text, flaw: Flaw }
 
 // Returns the name that was replaced.
-pub fn rename(edit names: List<Text>, old_name: Str, new_name: Str) -> Text {
+pub fn rename(edit names: List<Text>, plan: Plan, old_name: Str, new_name: Str) -> Text {
   product = find_product(names, old_name) else fail BadName { typed: old_name, flaw: :unknown }
-  if flaw_in(new_name, names, product) is some(flaw) { fail BadName { typed: new_name, flaw } }
+  if flaw_in(new_name, names, product, plan) is some(flaw) {
+    fail BadName { typed: new_name, flaw }
+  }
+
   replace(edit names[product], new_name)
 }
 
@@ -23,7 +29,7 @@ fn find_product(names: [Text], name: Str) -> Size? {
   names.find_where(known => known == name) else names.find_where(known => reading(known) == wanted)
 }
 
-fn flaw_in(name: Str, names: [Text], product: Size) -> Flaw? {
+fn flaw_in(name: Str, names: [Text], product: Size, plan: Plan) -> Flaw? {
   if spelling.looks_blank(name) { return :blank }
 
   wanted = reading(name)
@@ -31,5 +37,19 @@ fn flaw_in(name: Str, names: [Text], product: Size) -> Flaw? {
     if other != product and reading(known) == wanted { return :repeated }
   }
 
+  // Another spelling gives nothing more away, even if the key was edited by hand.
+  if reading(names[product]) == wanted { return none }
+  giveaway(name, plan)
+}
+
+// The questions and the codes were chosen to keep the earlier names from the booths, and they stay.
+fn giveaway(name: Str, plan: Plan) -> Flaw? {
+  if plan.ballot is some(ballot)
+      and ballot.any(question => spelling.mentions(question.name, name)) {
+    return :in_question
+  }
+
+  numbers = Set.of(numbers_in(name))
+  if plan.codes.any(row => row.any(code => numbers.has(code))) { return :has_code }
   none
 }

@@ -5,3 +5,4 @@ limits src/main.stet
   may edit args
   only src/folder may use files
   only src/leader may use src/folder.read_names
+  only src/leader may use src/folder.change_names

@@ -50,6 +50,18 @@ pub fn set_ballot<E>(folder: Path, make: fn(Study) -> Ballot fails E) -> Ballot 
   })
 }
 
+// This holds the study's lock, so it takes turns with other renames and with setting a ballot. Only
+// the key is saved, which no booth reads.
+pub fn change_names<R: Owned, E>(folder: Path, apply: fn(edit List<Text>, Plan) -> R fails E) -> R {
+  check_has_study(folder)
+  _lock = lock_to_write(folder)
+  study = load_as_of(folder, Clock.now())
+  var names = read_names(folder, study)
+  outcome = apply(edit names, study.plan)
+  save_key(folder, Key { study_id: study.plan.id, products: names })
+  outcome
+}
+
 // A booth's place in the study. Dropping it abandons the session, unless that's been completed.
 pub type Seat { pub readonly plan: Plan, pub readonly ticket: Ticket, _lock: io.File }
   claim @ticket.codes.size == @plan.products

@@ -1,5 +1,6 @@
 // The panel leader's commands, which are the only ones that see the products' names.
 import io
+import printf
 import random
 import unicode
 import uuid
@@ -7,6 +8,7 @@ import ./ballot
 import ./design
 import ./folder
 import ./plan { Ballot, IdleLimit, Plan, TopScore }
+import ./renaming
 import ./report
 import ./results
 import ./spelling
@@ -55,6 +57,15 @@ pub fn print_ballot(path: Path) {
 fn ballot_text(present: Ballot?) -> Text {
   questions = present else return "No ballot.\n"
   questions.map(question => "{question.name}: 1 to {question.top}\n").join("")
+}
+
+pub fn rename(path: Path, old_name: Str, new_name: Str) {
+  was = folder.change_names(path, (edit names, study_plan) => {
+    renaming.rename(edit names, study_plan, old_name, new_name)
+  })
+
+  // A name may have a line break or an escape in it.
+  io.write_stdout(printf.replace_control_chars("Renamed {was} to {new_name}.") + "\n")
 }
 
 // Prints what to put in each cup, for the kitchen.

@@ -8,6 +8,7 @@ import ./booth
 import ./folder
 import ./leader
 import ./plan { IdleLimit, TopScore }
+import ./renaming { BadName }
 import ./study { TastingHasBegun, carries_on }
 
 // Whatever a command saves keeps the orders, codes and completed sessions of the study that it
@@ -33,7 +34,7 @@ claim never uses files except [
 // A study is loaded as of the clock's time, which is read after any wait for the lock.
 claim before folder.load_as_of(_, now) { last Clock.now returned now }
 
-claim before Clock.now inside folder.change, folder.read_study {
+claim before Clock.now inside folder.change, folder.change_names, folder.read_study {
   folder.lock_to_write returned _ or folder.lock_to_read returned _
 }
 
@@ -42,6 +43,7 @@ type Command =
   | init(folder: cli.File, products: leader.Names, Settings)  // set up a study in a shared folder
   // set the questions for each sample, as NAME or NAME:TOP, or print them
   | ballot(folder: cli.File, questions: List<Text>)
+  | rename(folder: cli.File, old: Text, new: Text)  // correct a product's name
   | sheet(folder: cli.File)  // print each order's codes and products, for the kitchen
   | booth(folder: cli.File, taster: booth.TasterId?)  // run one taster's session
   | report(folder: cli.File)  // print the mean scores, and any imbalance that remains
@@ -61,6 +63,7 @@ fn run(command: Command) -> u8 {
       leader.init(place.path(), products, settings.scale, settings.idle)
     :ballot(place, questions) if questions.is_empty() => leader.print_ballot(place.path())
     :ballot(place, questions) => leader.set_ballot(place.path(), questions)
+    :rename(place, old_name, new_name) => leader.rename(place.path(), old_name, new_name)
     :sheet(place) => leader.print_sheet(place.path())
     :scores(place) => leader.print_scores(place.path())
     :report(place) => leader.print_report(place.path())
@@ -80,6 +83,7 @@ fn main() -> u8 {
     match failure {
       BadQuestion(bad) =>
         report_failure("bad question \"{bad.typed}\": {bad.flaw.message}", code: 2)
+      BadName(bad) => report_failure("bad name \"{bad.typed}\": {bad.flaw.message}", code: 2)
       TastingHasBegun(_) => report_failure("the tasting has begun")
       folder.Problem(problem) => report_failure(problem.message)
       io.Error(error) => report_failure(error.unquoted())

@@ -1299,6 +1299,167 @@ test "a study from before there were ballots takes one, and runs to its results"
   })
 }
 
+fn renamed(was: Str, now: Str) -> CommandResult {
+  CommandResult { stdout: "Renamed {was} to {now}.\n" }
+}
+
+fn bad_name(typed: Str, why: Str) -> CommandResult {
+  CommandResult { exit_code: 2, stderr: "tasting: bad name \"{typed}\": {why}\n" }
+}
+
+const unknown_name = "no product has that name"
+const taken_name = "another product has that name"
+
+test "products are renamed in the middle of a tasting, for earlier sessions too" with scenarios {
+  tasters = `"tasters":{`
+    + `"ann":{"name":"Ann","order":0,"attempts":1,"session":0,"state":{"completed":[7,4,8]}},`
+    + `"bob":{"name":"Bob","order":1,"attempts":1,"session":1,"state":"abandoned"}},`
+    + `"sessions_started":2`
+  saved = milk_study.replace("ID", milk_id).replace(`"tasters":{},"sessions_started":0`, tasters)
+  with_machine(() => {
+    write_file("milk/study.json", saved)
+    write_file("milk/study-key.json", milk_key.replace("ID", milk_id).replace("Oat", "Oatt"))
+    expect run_command("rename milk Oatt Oat") == renamed("Oatt", "Oat")
+    expect run_command("rename milk ' SOY ' 'Soy, unsweetened'")
+      == renamed("Soy", "Soy, unsweetened")
+    expect run_command("rename milk Rice oAT") == bad_name("oAT", taken_name)
+    expect run_command("rename milk Oatt Barley") == bad_name("Oatt", unknown_name)
+    expect run_command("rename milk rice RICE") == renamed("Rice", "RICE")
+    expect contents_of("milk/study.json") == saved
+
+    expect run_command("booth milk Bob", input: "5\n9\n6\n") == CommandResult {
+      stdout: "Welcome back. Please start again from the first sample.\n"
+        + "{codes_label}415 600 576\nType q to leave.\n\n"
+        + "Sample 1 of 3: taste 415, and score it from 1 to 9: "
+        + "Sample 2 of 3: taste 600, and score it from 1 to 9: "
+        + "Sample 3 of 3: taste 576, and score it from 1 to 9: {thanks}",
+    }
+
+    scores = """
+      taster,attempt,order,position,code,product,previous,score
+      Ann,1,1,1,551,Oat,,7
+      Ann,1,1,2,345,"Soy, unsweetened",Oat,4
+      Ann,1,1,3,917,RICE,"Soy, unsweetened",8
+      Bob,2,2,1,415,"Soy, unsweetened",,5
+      Bob,2,2,2,600,RICE,"Soy, unsweetened",9
+      Bob,2,2,3,576,Oat,RICE,6
+
+      """
+    expect run_command("scores milk") == CommandResult { stdout: scores }
+
+    sheet = """
+      Order  Position  Code  Product
+      1      1         551   Oat
+      1      2         345   Soy, unsweetened
+      1      3         917   RICE
+      2      1         415   Soy, unsweetened
+      2      2         600   RICE
+      2      3         576   Oat
+      3      1         895   RICE
+      3      2         110   Oat
+      3      3         704   Soy, unsweetened
+      4      1         442   RICE
+      4      2         493   Soy, unsweetened
+      4      3         928   Oat
+      5      1         495   Oat
+      5      2         416   RICE
+      5      3         307   Soy, unsweetened
+      6      1         172   Soy, unsweetened
+      6      2         595   Oat
+      6      3         215   RICE
+
+      """
+    expect run_command("sheet milk") == CommandResult { stdout: sheet }
+  })
+}
+
+test "the help lists rename" with scenarios {
+  with_machine(() => {
+    expect run_command("--help").stdout.contains("rename FOLDER OLD NEW")
+  })
+}
+
+test "a rename changes only the name in what the leader sees, even with no ID in the study"
+    with scenarios {
+  command = each("sheet s", "report s", "scores s", "ballot s")
+  with_ballot_study(() => {
+    before = run_command(command).stdout
+    expect run_command("rename s oat Yam") == renamed("Oat", "Yam")
+    expect run_command(command) == CommandResult { stdout: before.replace("Oat", "Yam") }
+
+    // The first version refuses a field that it doesn't know.
+    expect not contents_of("s/study-key.json").contains("study_id")
+  })
+}
+
+test "a rename leaves a live session alone, and doesn't even save that a taster has left"
+    with scenarios {
+  with_study("Oatt Soy", () => {
+    ann = sit_down("Ann")
+    ann.type_text("7\n")
+    wait_for_sample(ann, 2)
+    leave(sit_down("Bob"), :is_killed)
+    before = contents_of("s/study.json")
+    expect run_command("rename s Oatt Oatmeal") == renamed("Oatt", "Oatmeal")
+    expect contents_of("s/study.json") == before
+    expect scenarios.count_files_containing("Oatmeal") == 1
+
+    ann.type_text("3\n")
+    expect ann.wait_for_exit(5s) == 0 and not ann.stdout().contains("Oat")
+    codes = codes_shown(ann.stdout())
+    expect run_command("scores s").stdout
+      == "{scores_header}Ann,1,1,1,{codes[0]},Oatmeal,,7\nAnn,1,1,2,{codes[1]},Soy,Oatmeal,3\n"
+  })
+}
+
+test "a rename keeps the name as it's typed, and prints one line" with scenarios {
+  with_study("Oat Soy", () => {
+    expect run_command("rename s Oat ' Oat\nmilk '") == renamed("Oat", " Oat\u{fffd}milk ")
+    expect contents_of("s/study-key.json").contains(`" Oat\nmilk "`)
+    expect run_command("rename s 'oat milk' '-10% sugar'")
+      == renamed(" Oat\u{fffd}milk ", "-10% sugar")
+  })
+}
+
+test "a bad name is quoted, the old one first, and changes nothing" with scenarios {
+  (names, typed, why) = each(
+    ("Pea ' '", "Pea", unknown_name),
+    ("Pea Soy", "Pea", unknown_name),
+    ("Oat ' '", " ", "it can't be blank"),
+    ("Oat ''", "", "it can't be blank"),
+    ("Oat ' SOY'", " SOY", taken_name),
+    ("Oat body", "body", "it's in one of the ballot's questions, which booths show"),
+    ("Oat 'Batch 280'", "Batch 280", "it has a number that's one of the codes, which booths show"),
+  )
+  with_ballot_study(() => {
+    expect run_command("rename s {names}") == bad_name(typed, why)
+    expect contents_of("s/study.json") == ballot_study
+    expect contents_of("s/study-key.json") == first_key
+  })
+}
+
+test "a later ballot is checked against the new name, and not the old one" with scenarios {
+  with_study("Sweet Soy", () => {
+    expect run_command("rename s Sweet Oat").exit_code == 0
+    expect run_command("ballot s 'Oat flavor'").exit_code == 2
+    expect run_command("ballot s Sweet").exit_code == 0
+  })
+}
+
+test "a rename fails as the sheet does without a sound study and its key" with scenarios {
+  file = each("s/study.json", "s/study-key.json")
+  contents: Text? = each(none, "\{}", first_key)
+  names = each("Oat Pea", "Pea ' '")
+  with_study("Oat Soy", () => {
+    if contents is some(text) { write_file(file, text) } else { remove_file(file) }
+    before = (read_file("s/study.json"), read_file("s/study-key.json"))
+    sheet = run_command("sheet s")
+    expect sheet.exit_code == 1 and run_command("rename s {names}") == sheet
+    expect (read_file("s/study.json"), read_file("s/study-key.json")) == before
+    expect run_command("rename other {names}") == failure("there's no study in that folder")
+  })
+}
+
 // A model of the spec, which knows only what the booths and the kitchen's sheet show.
 type Person = Int where 0 <= it < 5
 type Mark = Int where 1 <= it <= 9

@@ -1460,6 +1460,40 @@ test "a rename fails as the sheet does without a sound study and its key" with s
   })
 }
 
+test "renames of different products at the same moment all last" with scenarios {
+  with_study("Oat Soy Rice", () => {
+    commands = ["rename s Oat Pea", "rename s Soy Hemp", "rename s Rice Yam"]
+    codes = simulate(only: [], () => tasks.map_index(3, at => run_command(commands[at]).exit_code))
+    expect codes == [0, 0, 0] and products_of(1) == ["Pea", "Hemp", "Yam"]
+  })
+}
+
+test "a rename acts as if it ran before or after another command" with scenarios {
+  other = each(
+    "rename s Soy Hemp",
+    "rename s Soy PEA",
+    "rename s Oat Hemp",
+    "ballot s Pea-like",
+    "booth s Ann",
+    "sheet s",
+  )
+  with_study("Oat Soy", () => {
+    reads: List<Text> = ["sheet s", "ballot s", "scores s"]
+    if each(false, true) {
+      check_concurrent("rename s Oat Pea", other, reads, second_input: "1\n2\n")
+    } else {
+      check_concurrent(other, "rename s Oat Pea", reads, first_input: "1\n2\n")
+    }
+  })
+}
+
+test "whatever fails, a rename leaves the old name or the new one" with scenarios {
+  with_study("Oatt Soy", () => {
+    _ = taste("Ann", "1 2")
+    check_all_or_nothing("rename s Oatt Oat", reads: ["sheet s", "scores s"])
+  })
+}
+
 // A model of the spec, which knows only what the booths and the kitchen's sheet show.
 type Person = Int where 0 <= it < 5
 type Mark = Int where 1 <= it <= 9

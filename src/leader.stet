@@ -60,6 +60,18 @@ fn ballot_text(present: Ballot?) -> Text {
 }
 
 pub fn rename(path: Path, old_name: Str, new_name: Str) {
+  // The orders, codes, questions, sessions and scores are all in the study, which isn't saved.
+  claim never uses folder.save
+
+  // It only succeeds once it has saved a key that has the new name in the old one's place.
+  claim if succeeds {
+    last folder.load_key returned loaded and any folder.save_key(_, key) returned _ {
+      any at, name in loaded.products {
+        spelling.reading(name) == spelling.reading(old_name) and key.products[at] == new_name
+      }
+    }
+  }
+
   was = folder.change_names(path, (edit names, study_plan) => {
     renaming.rename(edit names, study_plan, old_name, new_name)
   })

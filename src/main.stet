@@ -8,7 +8,7 @@ import ./booth
 import ./folder
 import ./leader
 import ./plan { IdleLimit, TopScore }
-import ./renaming { BadName }
+import ./renaming { BadName, is_fair_change }
 import ./study { TastingHasBegun, carries_on }
 
 // Whatever a command saves keeps the orders, codes and completed sessions of the study that it
@@ -19,7 +19,16 @@ claim before folder.save(_, now) {
     or last folder.has_study returned false
 }
 
-// That's the only way to change a study. The rest of these make the folder, the key and the locks.
+// A study's key is only replaced by one that corrects a name in the key that was loaded.
+claim before folder.save_key(_, now) {
+  (last folder.load_key returned was
+      and last folder.load_as_of returned study
+      and now.study_id == was.study_id
+      and is_fair_change(was.products, now.products, study.plan))
+    or last folder.has_study returned false
+}
+
+// Those are the only ways to change a study. The rest of these make the folder and the locks.
 claim never uses files except [
   files.read,
   folder.save,

@@ -25,6 +25,16 @@ At any time, the leader can get the mean scores with the tables of imbalance, or
     ./tasting report milk
     ./tasting scores milk > scores.csv
 
+The leader can correct a product's name before, during or after the tasting. The sheet, the report and
+the CSV then use the new name, for earlier sessions too. Orders, codes and scores stay the same, and
+live sessions carry on.
+
+    ./tasting rename milk Soy 'Soy, unsweetened'
+
+The new name can't look blank or read the same as another product's. **It's also refused if the booths
+would give it away,** because a question on the ballot names it, or it has one of the study's codes as
+a number, as `Batch 551` might. Put `--` before a name that looks like an option.
+
 To ask several questions about each sample, the leader sets a ballot while no session is live or
 completed. A question is `NAME` or `NAME:TOP`, and TOP defaults to the study's scale. Orders and codes
 stay the same. With no question, the command prints the present ballot.
@@ -75,6 +85,13 @@ clocks that agree. Neither of those setups has been tested.
   session. The study refuses a ballot exactly when it has such a session.
 - A ballot that's set has no two names that read the same, and none in which one of that study's
   products was found. Finding them, and the other rules for a question, are only tested.
+- A rename never saves the study, so it changes no order, code, question, session or score. It only
+  succeeds after saving a key with NEW, as it was typed, in the place of a name that reads as OLD.
+- No command replaces a study's key with one that differs from the key that it loaded in more than one
+  name. That name doesn't look blank, or read the same as another. Unless it's another spelling of
+  the old one, it wasn't found in a question, and no number that was found in it is a code. A name
+  that passes those checks and reads like no product's is never refused as a bad one. Finding names
+  and numbers, and working out how a name reads, are only tested.
 - Someone whose ID reads the same as a known taster's is never taken for a new one. Working out how
   an ID reads is only tested.
 - The booth of every live session is looked for when a study is loaded. The session is abandoned
@@ -98,9 +115,9 @@ clocks that agree. Neither of those setups has been tested.
 The proofs about the results and the report stop at the numbers. Printing them is only tested, and so
 is the subtraction that gives a gap from its ends.
 
-**Enforced by the build:** only the leader's commands can call the function that gives the names, and
-nothing that a booth calls reaches the one that loads the key. Files are only changed by the functions
-that save the study, save the key, and make the folder and its locks.
+**Enforced by the build:** only the leader's commands can call the functions that give or change the
+names, and nothing that a booth calls reaches the one that loads the key. Files are only changed by the
+functions that save the study, save the key, and make the folder and its locks.
 
 **Only tested,** as well
 - That saved scores survive kills, power cuts and a failing disk, and are counted once when booths
@@ -110,6 +127,8 @@ that save the study, save the key, and make the folder and its locks.
 - That a ballot's saved scores are the ones that were kept, each for its question and its sample. That's
   compared with a model over generated typing.
 - That a taster who arrives as a ballot is being set either gets it, or causes it to be refused.
+- That a rename that's cut short leaves the old name or the new one, that it takes turns with other
+  renames and with a ballot, and that the key stays private.
 - The booth's idle timer and which answers restart it, its retries, and the wait for the study's lock.
 - That on a terminal, nothing typed before a prompt is taken as its answer.
 - The means, and the text of the sheet, the report and the CSV. The report and the CSV are compared

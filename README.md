@@ -72,48 +72,58 @@ clocks that agree. Neither of those setups has been tested.
 
 ## How sure it is
 
-**Proved,** with where each proof stops
-- For any number of products, no order serves one twice, and a full set of orders has each product
-  equally often in each position and straight after each other product.
-- A new study's codes are all different, and none is a number that was found in a product's name.
-  Finding those numbers is only tested.
-- A new taster gets an order with the fewest completed and live sessions, and the lowest-numbered of
-  those. That simultaneous arrivals see each other is only tested.
-- No command saves a study that alters a taster's order or codes, or a completed session, from those
-  of the study that it loaded. A booth is given the codes of the saved order of the taster it named.
-- No command saves a study with another ballot than it loaded, if either has a live or completed
-  session. The study refuses a ballot exactly when it has such a session.
-- A ballot that's set has no two names that read the same, and none in which one of that study's
-  products was found. Finding them, and the other rules for a question, are only tested.
-- A rename never saves the study, so it changes no order, code, question, session or score. It only
-  succeeds after saving a key with NEW, as it was typed, in the place of a name that reads as OLD.
-- No command replaces a study's key with one that differs from the key that it loaded in more than one
-  name. That name doesn't look blank, or read the same as another. Unless it's another spelling of
-  the old one, it wasn't found in a question, and no number that was found in it is a code. A name
-  that passes those checks and reads like no product's is never refused as a bad one. Finding names
-  and numbers, and working out how a name reads, are only tested.
-- Someone whose ID reads the same as a known taster's is never taken for a new one. Working out how
-  an ID reads is only tested.
-- The booth of every live session is looked for when a study is loaded. The session is abandoned
-  exactly when its booth wasn't found or its idle limit has passed, by the clock as it's read after
-  the wait for the study's lock. Once that has been saved, the session can't be revived, and scores
-  sent for it are refused. That a booth holds its lock for as long as it runs is only tested.
-- A booth only confirms that the scores are saved after it has saved a study that has a full set as
-  that taster's. That they're the ones typed, and that a save lasts, are only tested.
-- With a ballot, a booth only sends scores to the study when the last answer was `y`.
-- The results have each score of each completed session once, and nothing else. Each has its taster,
-  attempt and order, and the code, product and predecessor of its place in that order. Each sample
-  has exactly one for each question, within that question's scale.
-- The names come from a key that has the study's ID. Studies from before there were IDs can't be told
-  from each other, and a key that's edited by hand is believed.
-- The report's counts of tasters are exact, and so are its tables of what the completed sessions were
-  served, whatever the ballot. Each gap's ends are its table's smallest and largest counts, and the
-  shortfalls are the least that would level the orders.
-- The verdict is "Balanced" exactly when every order has been completed equally often and at least
-  once, and then neither table has a gap.
+**Proved**
 
-The proofs about the results and the report stop at the numbers. Printing them is only tested, and so
-is the subtraction that gives a gap from its ends.
+Orders and codes
+- For any number of products, no order serves one twice. A full set of orders has each product equally
+  often in each position, and equally often straight after each other product.
+- A new study's codes are all different, and none is a number in a product's name.
+- A new taster gets the order with the fewest completed and live sessions. A tie goes to the lowest
+  number.
+- Someone whose ID reads the same as a known taster's is never taken for a new one.
+- A booth is given its taster's codes. No command changes a taster's order or codes.
+
+Sessions
+- A live session is abandoned exactly when its booth isn't found or its idle limit has passed. Once
+  that's saved, the session can't be revived, and its scores are refused.
+- A booth only says that the scores are saved after it has saved a full set for that taster. With a
+  ballot, it only saves scores straight after a `y`.
+- No command changes a completed session.
+
+Ballots and renaming
+- The ballot never changes while a session is live or completed. Only then is a new one refused because
+  the tasting has begun.
+- When a ballot is set, no two of its questions read the same, and none names a product.
+- A rename changes no order, code, question, session or score.
+- A rename that succeeds has saved NEW, as it was typed, in OLD's place. The other names stay the same.
+- A new name doesn't look blank, or read the same as another product's. Unless it's another spelling of
+  the old name, no question names it and it has no code as a number. A name that passes those checks,
+  and reads like no product's, is never refused as a bad one.
+
+Results
+- The results have each score of each completed session once, and nothing else. Each score has the
+  right taster, attempt, order, code, product and previous product.
+- Each sample has exactly one score for each question, within that question's scale.
+- The report's counts of tasters, positions and predecessors are exact. So are **Fewest**, **Most** and
+  **Short**.
+- The report says "Balanced" exactly when every order has been completed equally often, and at least
+  once. Then neither table has a gap.
+- The names come from a key that has the study's ID. Studies from before there were IDs can't be told
+  from each other.
+
+**Where those proofs stop**
+- **Comparing text is only tested.** That's deciding whether two IDs or names read the same or look
+  blank, and finding a name in a question or a number in a name. It misses some: `O'Brien` and `O’Brien`
+  count as two tasters, and REVIEWS.md has more.
+- **Each proof follows one command,** from what it loads to what it saves. It's only tested that
+  commands take turns, so that simultaneous arrivals see each other and no save undoes another. So is
+  finding a running booth by its lock.
+- **They don't promise that a command succeeds.** A booth that can't save may lose a taster's sitting,
+  though it won't say that it was saved.
+- **They stop at the numbers.** Printing them beside the right names is only tested, and so are the
+  means, **Gap** and the kitchen's sheet.
+- **They don't protect files that are changed by hand.** An edited key is believed. If `study.json` is
+  moved away, `init` overwrites the key that's left.
 
 **Enforced by the build:** only the leader's commands can call the functions that give or change the
 names, and nothing that a booth calls reaches the one that loads the key. Files are only changed by the
@@ -124,16 +134,17 @@ functions that save the study, save the key, and make the folder and its locks.
   save at the same moment.
 - That what a booth shows has the right codes and no names, and that the names and an unfinished
   session's scores stay out of the shared files.
-- That a ballot's saved scores are the ones that were kept, each for its question and its sample. That's
-  compared with a model over generated typing.
+- That the saved scores are the ones that the taster typed and kept, each for its question and its
+  sample. With a ballot, that's compared with a model over generated typing.
+- The other rules for a question, such as its TOP.
 - That a taster who arrives as a ballot is being set either gets it, or causes it to be refused.
 - That a rename that's cut short leaves the old name or the new one, that it takes turns with other
   renames and with a ballot, and that the key stays private.
 - The booth's idle timer and which answers restart it, its retries, and the wait for the study's lock.
 - That on a terminal, nothing typed before a prompt is taken as its answer.
-- The means, and the text of the sheet, the report and the CSV. The report and the CSV are compared
-  with a model over generated days at the booths.
+- The whole report and the CSV, which are compared with a model over generated days at the booths.
 
 **Checked at run time:** a study file that's read has to have a code for every cup and none twice, an
 idle limit of at least a second, valid orders, and a full set of scores within their scales for each
-completed session. A damaged one is reported, and never overwritten.
+completed session. One that fails those checks is reported as damaged, and never overwritten. Other
+damage, such as a 7 that has become a 1, isn't noticed.

@@ -73,3 +73,102 @@ Each of these was seen. None breaks a written rule, but each could hurt a user.
 - On a terminal: Ctrl-D, Ctrl-S, Ctrl-Z, arrow keys and backspace.
 
 Not tried: booths under a second account, network disks, a real power cut and a changing clock.
+
+## 2027-01-07, second review, of 96e65cc
+
+The code is the same as above, so those bugs stand. This review looked elsewhere. Each of its bugs needs
+someone to touch the study's files or to run as root.
+
+### Bugs, worst first
+
+**4. Removing a lock that looks stuck can erase scores that a taster was told were saved.**
+
+A booth that's suspended during a save makes the leader's commands say `study.lock: it's busy`, which
+invites removing that file. Here strace holds Ann's booth at that moment.
+
+    tasting init f Oat Soy
+    printf '7\n4\n' | strace -o /dev/null -e inject=renameat:delay_enter=3s:when=2 tasting booth f Ann &
+    sleep 1; rm f/study.lock
+    printf '1\n2\n' | tasting booth f Bob
+    tasting scores f; wait; tasting scores f
+
+- Right: Bob's scores stay, or he isn't told that they're saved. Rule 6 says that they're never lost.
+- Seen, in 3 tries of 3: Bob gets `Your scores are saved`, and the first CSV has them. The second has
+  only Ann's, and nothing warns of it. SIGSTOP and SIGCONT in place of strace did the same, 3 times of
+  3, and the report no longer counted Bob at all.
+
+**5. After a backup is put back, an open booth can credit its scores to the wrong products.**
+
+Ann sits down just after the backup is made, and Bob leaves. Once the backup is put back, Ann's ID is
+entered at a second booth, but she finishes at her first.
+
+    tasting init r Oat Soy
+    sleep 2 | tasting booth r Bob &
+    sleep 0.5; cp r/study.json backup.json
+    (echo 9; sleep 3; echo 1) | tasting booth r Ann &
+    sleep 2; cp backup.json r/study.json
+    sleep 2 | tasting booth r Ann
+    tasting sheet r; tasting scores r
+
+- Right: Soy 9 and Oat 1, since her first booth showed order 2's codes, or else that booth refuses the
+  scores. Rule 6 says that they're never credited to the wrong product.
+- Seen, in 3 tries of 3: `Your scores are saved`, and the CSV has Oat 9 and Soy 1, under order 1's codes.
+
+**6. A rename that's run as root, as with `sudo`, takes the key away from the leader.**
+
+As root, with 1234 standing for the leader's account:
+
+    tasting init o Oatt Soy; chown -R 1234 o
+    tasting rename o Oatt Oat; ls -ln o
+
+- Right: the key is still 1234's, as `study.json` is when root runs a booth, or the rename is refused.
+  TICKET.md says "Afterwards the key is still readable only by the leader's account."
+- Seen: it exits 0, and `study-key.json` is root's, with mode 600. That shuts the leader out of `sheet`,
+  `report`, `scores` and `rename`. The owner and mode were seen, but nothing was run as 1234.
+
+**7. A booth shows the folder's path if one of the study's files is a link to somewhere outside it.**
+
+    tasting init oat-vs-soy Oat Soy
+    mv oat-vs-soy/study.json kept.json; ln -s ../kept.json oat-vs-soy/study.json
+    tasting booth oat-vs-soy Ann
+
+- Right: no path. NOTES.md says that a booth's failures leave it out, "since it may be named after the
+  products".
+- Seen: `Limits: denied a read of "oat-vs-soy/study.json", since a symbolic link leads it out of its
+  folder`, with the link's target and advice about package.stet, before `Please call the panel leader`.
+  A linked `study.lock` or `study-sessions` does the same.
+
+### For the owner to decide
+Each of these was seen. None breaks a written rule, but each could hurt a user.
+- **The next taster sees the last one's scores.** A booth in a loop never clears the screen. Ann gave
+  151 a 2 and left, so Bob got her order, and was asked to score 151 a few lines below her 2. Should a
+  booth clear its terminal when it ends?
+- **One suspended booth can stop all the others.** Enter and, at once, Ctrl-Z stopped Ann's booth during
+  a save. Bob's booth showed nothing for 30 seconds and then, being past its idle limit of 10 seconds,
+  lost his sitting. Ann's own idle limit doesn't free the lock, and no message says which booth has it.
+  The moment is only a few milliseconds on a fast disk. Should the leader be told what to end (bug 4)?
+- **Half of a score can be saved as the score.** With `--scale 100` and no ballot, Ann types `75` as a
+  slow save ends. The `7` came before the prompt and is dropped, so 5 is saved and can't be taken back.
+  Should the rest of a line be dropped with its start?
+- **A garbled name is hard to correct.** The sheet shows `Caf�` for a Latin-1 `Café`, and `Ri�[Dce` for
+  a name with an arrow key in it. `rename` finds neither by what the sheet shows, nor by what was meant.
+  Should it, or should such names be refused?
+- **Greek capitals drop their accents,** so the question `ΓΑΛΑ` is accepted for the product `Γάλα`, and
+  `ΟΔΥΣΣΕΑΣ` and `Οδυσσέας` are two tasters. Yet `Weiss` is told that he's finished once `Weiß` has.
+- **A pasted ID with an unseen direction mark (U+200F) is asked for again, with no reason given.** From
+  a pipe, the first score then becomes the ID. Should it be ignored, like other unseen characters?
+
+### Tried, with nothing wrong
+- 2,348 runs of `booth`, `init`, `ballot`, `rename` and `scores`, each with one system call made to fail
+  (EIO, ESTALE, EACCES, ENOSPC or ENOLCK). No confirmed score was lost, no file was damaged, no booth
+  showed a name, and the key stayed private.
+- 5,000 tasters with 12 products and 30 questions: 25 ms an answer, 0.1 s for the report and 0.7 s for
+  the CSV. All 360 means matched a recount. Eight reports in a loop didn't keep a booth from saving.
+- Studies made by the builds of 4b04fd0 and ae6f273, with old and new booths mixed and a rename meanwhile.
+- A live session whose saved time was moved back or forward, as another machine's clock would leave it.
+- Folders with odd names, `/./` and `..`, a working folder that's moved or removed, and a study or a
+  link that's swapped while a booth waits for an ID. Names that look like options.
+- On a terminal: hanging up, unusual `stty` settings, pasted lines and output through `tee`. Endless
+  wrong answers from a pipe, and an endless line, both stop at the idle limit.
+
+Not tried: running as a second account, network disks, a real power cut and changing the real clock.

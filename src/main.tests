@@ -743,6 +743,26 @@ test "a booth that can't get the lock keeps trying until the idle limit" with sc
   })
 }
 
+test "removing the lock of a booth that's stalled in its last save erases nobody's scores"
+    with scenarios {
+  with_study("Oat Soy", () => {
+    ann = sit_down("Ann")
+    ann.type_text("7\n")
+    wait_for_sample(ann, 2)
+
+    // She's left in her second sync, after she has loaded the study and before she replaces it.
+    set_disk_fault(:slow(10s))
+    ann.type_text("4\n")
+    wait(15s)
+    set_disk_fault(:ok)
+
+    remove_file("s/study.lock")
+    _ = taste("Bob", "1 2")
+    expect ann.wait_for_exit(1m) == 0
+    expect saved_scores() == ["Ann:7", "Ann:4", "Bob:1", "Bob:2"]
+  })
+}
+
 test "tasters who finish at the same moment all have their scores kept" with scenarios {
   with_study("Oat Soy", () => {
     booths = List.filled_by(3, number => sit_down("T{number}"))

@@ -1,4 +1,5 @@
 // These tests run the real main on a simulated machine.
+import sim
 import tasks
 import server/scenarios {
   CommandResult, HostProcess, becomes_true, start_command, wait, check_all_or_nothing,
@@ -1511,6 +1512,52 @@ test "whatever fails, a rename leaves the old name or the new one" with scenario
   with_study("Oatt Soy", () => {
     _ = taste("Ann", "1 2")
     check_all_or_nothing("rename s Oatt Oat", reads: ["sheet s", "scores s"])
+  })
+}
+
+// Stalls the command before one of its file operations, for as long as `meanwhile` takes. Between
+// them, a test's runs try every operation.
+fn stalling(command: Str, input: Str, meanwhile: concurrent fn()) -> CommandResult {
+  beyond_last = 80
+  operation = each(1..=beyond_last)
+  (stalled, interruption) = sim.pause_at_file_operation(
+    operation,
+    5m,
+    () => run_command(command, input: input),
+    _ => meanwhile(),
+  )
+  if operation == beyond_last { expect interruption is none }
+  if interruption is none { meanwhile() }
+  stalled
+}
+
+// Each command that changes a study, with how to see that its change is there.
+table Writer   | command: Str        | input: Str | reader: Str | trace: Str {
+  booth        | "booth s Ann"       | "7\n4\n"   | "scores s"  | "Ann,"
+  ballot       | "ballot s Aroma"    | ""         | "ballot s"  | "Aroma"
+  rename       | "rename s Oat Pea"  | ""         | "sheet s"   | "Pea"
+  other_booth  | "booth s Bob"       | "1\n2\n"   | "scores s"  | "Bob,"
+  other_rename | "rename s Soy Hemp" | ""         | "sheet s"   | "Hemp"
+}
+
+fn Writer.has_left_its_trace(self) -> Bool { run_command(@reader).stdout.contains(@trace) }
+
+test "wherever a command stalls and has its lock removed, no change that succeeded is undone"
+    with scenarios {
+  (first, second) = each(
+    (Writer.booth, Writer.other_booth),
+    (Writer.ballot, Writer.booth),
+    (Writer.rename, Writer.other_rename),
+  )
+  with_study("Oat Soy", () => {
+    stalled = stalling(first.command, first.input, () => {
+      remove_file("s/study.lock")
+      write_file("second", "{run_command(second.command, input: second.input).exit_code}")
+    })
+
+    expect (stalled.exit_code == 0) == first.has_left_its_trace()
+    expect (contents_of("second") == "0") == second.has_left_its_trace()
+    expect first.has_left_its_trace() or second.has_left_its_trace()
   })
 }
 

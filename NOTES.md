@@ -83,5 +83,6 @@
 - If a score can't be saved, the booth says so and keeps trying until the idle limit. That time counts
   against the taster: with a limit of 10 minutes, a score that's typed after 9 and can't be saved for 2
   more ends the session.
-- Any other command, or a booth that's starting, gives up after waiting 30 seconds for the study's lock.
+- Any other command, or a booth that's starting, gives up after waiting 30 seconds in all for the study's
+  locks. If `study.lock` is removed under a stalled command, whoever would save still waits for it.
 - A booth's failures leave out the folder's path, since it may be named after the products.

@@ -70,6 +70,18 @@ running `sheet` themselves, run the booths under another account, with a setgid 
 group and `umask 002` for everyone. Booths on several machines need a disk with working `flock`, and
 clocks that agree. Neither of those setups has been tested.
 
+### If the lock is busy
+
+`it's busy` means that another command has stalled in its turn at the study, as a booth does if it's
+suspended during a save. **Don't remove `study.lock`,** which won't let anyone else save. Find that
+process by running `lslocks` on each machine, and let it go on (`fg`, or `kill -CONT PID`) or end it
+(`kill -KILL PID`). The lock is then free, with nothing to clean up, and no saved score is lost. Booths
+that are in a session keep trying meanwhile, until the idle limit.
+
+**Across machines, removing `study.lock` can still erase saved scores.** On one machine, a second lock
+on the folder itself prevents that, but a network disk may not show that lock to the other machines.
+Older builds don't take it at all, so update every booth.
+
 ## How sure it is
 
 **Proved**

@@ -143,27 +143,33 @@ fn save_key(folder: Path, key: Key) {
   io.save_private("{folder}/study-key.json", json.pretty(json.encode(key)))
 }
 
-// The lock is on a file, because on a network disk a folder's lock may only hold on one machine.
-// The file has the usual permissions, unlike io.lock's, so booths can run as different users.
-fn lock_to_write(folder: Path) -> io.File {
+// It takes two locks to keep the others out. On a network disk, a folder's lock may only hold on
+// one machine. A file's holds on all of them, but only until somebody removes the file.
+type Turn { _file: io.File, _folder: io.Lock? }
+
+fn lock_to_write(folder: Path) -> Turn {
+  deadline = Clock.monotonic() + lock_wait
+
+  // The file has the usual permissions, unlike io.lock's, so booths can run as different users.
   file = io.open_to_write("{folder}/study.lock", durable: false)
   file.lock(lock_wait)
+  whole = io.lock("{folder}/", deadline - Clock.monotonic())
 
   // The last holder may have died between its rename and its sync. Without this, an answer such as
   // "you've already finished" could be undone by a power cut.
   io.sync(folder)
-  file
+  Turn { _file: file, _folder: whole }
 }
 
-// This works in a read-only folder too.
-fn lock_to_read(folder: Path) -> io.File {
+// This works in a read-only folder too. A reader can't undo a save, so the file's lock is enough.
+fn lock_to_read(folder: Path) -> Turn {
   check_has_study(folder)
   file = io.open("{folder}/study.lock") catch io.Error { reason: :missing, .. } {
     return lock_to_write(folder)
   }
 
   file.lock(lock_wait, shared: true)
-  file
+  Turn { _file: file, _folder: none }
 }
 
 fn check_has_study(folder: Path) {

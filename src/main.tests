@@ -725,6 +725,24 @@ test "a command gives up on a stuck lock after 30 seconds, and works once it's f
   })
 }
 
+test "removing a stuck lock lets no writer in, and the whole wait is still 30 seconds"
+    with scenarios {
+  command = each("booth s Ann", "init s Rice Pea", "ballot s Aroma", "rename s Oat Pea")
+  with_study("Oat Soy", () => {
+    _ = sit_down("Bob")
+    _ = jam_the_lock()
+    remove_file("s/study.lock")
+
+    // This one takes the new file's lock, so the next waits for that and then for the folder's.
+    _ = start_command("booth s Cy")
+    wait(10s)
+    waiting = start_command(command)
+    expect waiting.wait_for_exit(29s) is none
+    expect waiting.wait_for_exit(2s) == 1 and waiting.stderr().contains("busy")
+    set_disk_fault(:ok)
+  })
+}
+
 test "a booth that can't get the lock keeps trying until the idle limit" with scenarios {
   with_study("Oat Soy --idle 2m", () => {
     ann = sit_down("Ann")
@@ -1516,28 +1534,31 @@ test "whatever fails, a rename leaves the old name or the new one" with scenario
 }
 
 // Stalls the command before one of its file operations, for as long as `meanwhile` takes. Between
-// them, a test's runs try every operation.
-fn stalling(command: Str, input: Str, meanwhile: concurrent fn()) -> CommandResult {
+// them, a test's runs try every operation, and the end.
+fn stalling<R: Owned>(
+  command: Str,
+  input: Str,
+  meanwhile: concurrent fn() -> R,
+) -> (CommandResult, R) {
   beyond_last = 80
   operation = each(1..=beyond_last)
-  (stalled, interruption) = sim.pause_at_file_operation(
+  (stalled, outcome) = sim.pause_at_file_operation(
     operation,
     5m,
     () => run_command(command, input: input),
     _ => meanwhile(),
   )
-  if operation == beyond_last { expect interruption is none }
-  if interruption is none { meanwhile() }
-  stalled
+  if operation == beyond_last { expect outcome is none }
+  (stalled, outcome else meanwhile())
 }
 
 // Each command that changes a study, with how to see that its change is there.
-table Writer   | command: Str        | input: Str | reader: Str | trace: Str {
-  booth        | "booth s Ann"       | "7\n4\n"   | "scores s"  | "Ann,"
-  ballot       | "ballot s Aroma"    | ""         | "ballot s"  | "Aroma"
-  rename       | "rename s Oat Pea"  | ""         | "sheet s"   | "Pea"
-  other_booth  | "booth s Bob"       | "1\n2\n"   | "scores s"  | "Bob,"
-  other_rename | "rename s Soy Hemp" | ""         | "sheet s"   | "Hemp"
+table Writer   | command: Str        | input: Str     | reader: Str | trace: Str {
+  booth        | "booth s Ann"       | "7\ny\n4\ny\n" | "scores s"  | "Ann,"
+  ballot       | "ballot s Aroma"    | ""             | "ballot s"  | "Aroma"
+  rename       | "rename s Oat Pea"  | ""             | "sheet s"   | "Pea"
+  other_booth  | "booth s Bob"       | "1\n2\n"       | "scores s"  | "Bob,"
+  other_rename | "rename s Soy Hemp" | ""             | "sheet s"   | "Hemp"
 }
 
 fn Writer.has_left_its_trace(self) -> Bool { run_command(@reader).stdout.contains(@trace) }
@@ -1550,14 +1571,19 @@ test "wherever a command stalls and has its lock removed, no change that succeed
     (Writer.rename, Writer.other_rename),
   )
   with_study("Oat Soy", () => {
-    stalled = stalling(first.command, first.input, () => {
+    (stalled, other) = stalling(first.command, first.input, () => {
       remove_file("s/study.lock")
-      write_file("second", "{run_command(second.command, input: second.input).exit_code}")
+      started = start_command(second.command, piped_input: second.input)
+      _ = started.wait_for_exit(10s)
+      started
     })
 
-    expect (stalled.exit_code == 0) == first.has_left_its_trace()
-    expect (contents_of("second") == "0") == second.has_left_its_trace()
-    expect first.has_left_its_trace() or second.has_left_its_trace()
+    expect other.wait_for_exit(5s) == 0 and second.has_left_its_trace()
+    if stalled == failure("the tasting has begun") {
+      expect not first.has_left_its_trace()
+    } else {
+      expect stalled.exit_code == 0 and first.has_left_its_trace()
+    }
   })
 }
 

@@ -455,6 +455,29 @@ test "a booth that's left over from a replaced study doesn't hold up the new one
   })
 }
 
+const session_ended = "This session has ended, and its scores won't be used. You can start again.\n"
+
+test "after a backup is put back, a taster's first booth ends and her second carries on"
+    with scenarios {
+  with_study("Oat Soy", () => {
+    bob = sit_down("Bob")
+    backup = contents_of("s/study.json")
+    first = sit_down("Ann")
+    first.type_text("9\n")
+    wait_for_sample(first, 2)
+    leave(bob, :types_q)
+    write_file("s/study.json", backup)
+    second = sit_down("Ann")
+    expect codes_shown(first.stdout()) == codes_of(2)
+      and codes_shown(second.stdout()) == codes_of(1)
+
+    first.type_text("1\n")
+    expect first.wait_for_exit(5s) == 1 and first.stderr() == session_ended
+    second.type_text("2\n8\n")
+    expect second.wait_for_exit(5s) == 0 and saved_scores() == ["Ann:2", "Ann:8"]
+  })
+}
+
 const scores_header = "taster,attempt,order,position,code,product,previous,score\n"
 const ballot_scores_header = "taster,attempt,order,position,code,product,previous,question,score\n"
 

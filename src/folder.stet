@@ -96,6 +96,12 @@ pub fn record(folder: Path, seat: Seat, scores: [Int]) {
     }
   }
 
+  // They count for the codes that this booth showed, whatever has become of the files since.
+  claim before save(_, saved) {
+    saved.tasters.get(seat.ticket.key) is some(taster)
+      and saved.plan.codes[taster.order] == seat.ticket.codes
+  }
+
   change(folder, (edit study, now) => {
     if study.plan != Plan { ..seat.plan, ballot: study.plan.ballot } { fail Problem.replaced_study }
 

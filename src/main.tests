@@ -478,6 +478,32 @@ test "after a backup is put back, a taster's first booth ends and her second car
   })
 }
 
+test "a session that a backup doesn't have is never taken for one that's started after it"
+    with scenarios {
+  (has_been_before, bob_stays, typed) = (each(false, true), each(false, true), each(0..=2))
+  with_study("Oat Soy", () => {
+    bob = sit_down("Bob")
+    if has_been_before { leave(sit_down("Ann"), :types_q) }
+    backup = contents_of("s/study.json")
+    first = sit_down("Ann")
+    if not bob_stays { leave(bob, :types_q) }
+    write_file("s/study.json", backup)
+
+    // She may get the same order or another, and may have finished there or not.
+    second = sit_down("Ann")
+    second.type_text("2\n8\n".first_bytes(2 * typed))
+    wait(1s)
+    first.type_text("9\n1\n")
+    expect first.wait_for_exit(5s) == 1 and first.stderr() == session_ended
+
+    if typed < 2 { second.type_text("2\n8\n".last_bytes(4 - 2 * typed)) }
+    expect second.wait_for_exit(5s) == 0 and saved_scores() == ["Ann:2", "Ann:8"]
+    scores = run_command("scores s").stdout
+    expect scores.lines()[1..].filter_map(row => row.split(',').get(4)).join(" ")
+      == codes_shown(second.stdout()).join(" ")
+  })
+}
+
 const scores_header = "taster,attempt,order,position,code,product,previous,score\n"
 const ballot_scores_header = "taster,attempt,order,position,code,product,previous,question,score\n"
 

@@ -18,7 +18,8 @@
 4. A returning taster gets the same order and the same codes.
 5. A booth never shows a product's name.
 6. Once a taster has been told that their scores are saved, those scores are never lost, changed,
-   counted twice or credited to the wrong product.
+   counted twice or credited to the wrong product. No booth erases them, and each counts for the code
+   that their booth showed.
 7. The leader's tables show the imbalance that's really in the completed sessions.
 8. Every score in the results is the one that its taster kept for that question and that sample,
    within that question's scale. A completed session has exactly one for each.
@@ -39,6 +40,8 @@
   passes. If they return, they start again at their first sample.
 - A returning taster keeps their order even if it was refilled, and later arrivals even that out.
 - A taster can complete a study once, and can't start at a second booth while they're live at one.
+- If a backup of `study.json` is put back, a session that began after it has ended. Its booth says so
+  at its next save and exits 1, even if its taster has since sat down at another, which carries on.
 - With no ballot, each sample gets one whole-number score, from 1 to `--scale`, which is 9 unless it's
   given. That score can't be taken back.
 - With a ballot, `b` drops the sample's latest score and asks for it again, and `y` keeps the sample.

@@ -81,7 +81,9 @@ pub fn take_seat(folder: Path, name: Str) -> Seat {
   claim if succeeds { Study.arrive(name: name) returned result.ticket }
 
   change(folder, (edit study, now) => {
-    ticket = study.arrive(name, now)
+    // A backup that's put back has forgotten the later sessions, whose booths may still be running.
+    // If the numbers ran in sequence, they'd be given out again.
+    ticket = study.arrive(name, now, skipped: Size(Random.below(1_000_000_000)))
 
     // This is locked before the session is saved, so that nobody finds it live and unlocked.
     Seat { plan: study.plan, ticket, _lock: lock_session(folder, ticket.session) }
@@ -225,9 +227,6 @@ fn session_file(folder: Path, session: Size) -> Path { "{folder}/study-sessions/
 
 fn lock_session(folder: Path, session: Size) -> io.File {
   io.make_folders("{folder}/study-sessions", durable: false)
-
-  // A booth from a study that this one replaced may still hold a file with the same number.
-  io.remove(session_file(folder, session), durable: false)
   file = io.open_to_write(session_file(folder, session), durable: false)
   file.lock(lock_wait)
   file

@@ -392,8 +392,7 @@ test "a session that's abandoned under its booth can't be finished there" with s
     scenarios.move_clock(11m)
     ann.type_text("2\n")
     expect ann.wait_for_exit(5s) == 1 and not ann.stdout().contains("saved")
-    expect ann.stderr()
-      == "This session has ended, and its scores won't be used. You can start again.\n"
+    expect ann.stderr() == session_ended
     expect run_command("scores s").stdout == scores_header
   })
 }
@@ -443,7 +442,7 @@ test "a booth that's left over from a replaced study doesn't hold up the new one
     remove_file("s/study.json")
     expect run_command("init s Rice Pea").exit_code == 0
 
-    // This has the same taster, session number and size as the stale one.
+    // This has the same taster and size as the stale one.
     fresh = sit_down("Ann")
     stale.type_text("1\n1\n")
     expect stale.wait_for_exit(5s) == 1

@@ -14,7 +14,7 @@ pub data Taster { name: Text, order: Size, attempts: Size, session: Size, state:
 pub type Study {
   pub readonly plan: Plan,
   pub readonly tasters: Map<Text, Taster>,  // by unicode.name_key
-  sessions_started: Size,
+  sessions_started: Size,                   // with the numbers that were skipped
 }
   // No two cups have the same code.
   claim are_all_different(@plan.codes)
@@ -143,8 +143,9 @@ fn Study.key_for(self, name: Str) -> Text {
   key
 }
 
-// Starts a session for a new taster, or for one whose last session was abandoned.
-pub fn Study.arrive(edit self, name: Str, now: Moment) -> Ticket {
+// Starts a session for a new taster, or for one whose last session was abandoned. Its number is the
+// next one after `skipped` more.
+pub fn Study.arrive(edit self, name: Str, now: Moment, skipped: Size = 0) -> Ticket {
   spec id = (old self).key_for(name)
   spec was = old @tasters
   claim fails == (was.get(id) is some(known) and known.state is not :abandoned)
@@ -183,7 +184,7 @@ pub fn Study.arrive(edit self, name: Str, now: Moment) -> Ticket {
   claim every other: Text { other == id or @tasters.get(other) == was.get(other) }
 
   key = @key_for(name)
-  session = @sessions_started
+  session = @sessions_started + skipped
   taster = match @tasters.get(key) {
     none => Taster { name, order: @least_covered_order(), attempts: 1, session, state: :live(now) }
     some(known) => match known.state {
@@ -200,7 +201,7 @@ pub fn Study.arrive(edit self, name: Str, now: Moment) -> Ticket {
     is_returning: taster.attempts > 1,
   }
 
-  @sessions_started += 1
+  @sessions_started = session + 1
   @tasters[key] = taster
   ticket
 }
@@ -244,6 +245,7 @@ pub fn Study.record(edit self, ticket: Ticket, scores: [Int], now: Moment) {
   spec was = old @tasters
   claim if was.get(ticket.key) is some(taster)
       and taster.session == ticket.session
+      and @plan.codes[taster.order] == ticket.codes
       and taster.state is :live(_) {
     succeeds
       and @tasters.get(ticket.key) == Taster {
@@ -258,6 +260,7 @@ pub fn Study.record(edit self, ticket: Ticket, scores: [Int], now: Moment) {
   claim succeeds
     == (was.get(ticket.key) is some(taster)
       and taster.session == ticket.session
+      and @plan.codes[taster.order] == ticket.codes
       and (taster.state is :live(_) or taster.state == :completed(scores)))
 
   claim if succeeds and scores.size == @plan.score_count() {
@@ -267,7 +270,10 @@ pub fn Study.record(edit self, ticket: Ticket, scores: [Int], now: Moment) {
   claim every other: Text { other == ticket.key or @tasters.get(other) == was.get(other) }
 
   edit taster = @tasters.get(ticket.key) else fail Refusal.session_ended
-  if taster.session != ticket.session { fail Refusal.session_ended }
+  if taster.session != ticket.session or @plan.codes[taster.order] != ticket.codes {
+    fail Refusal.session_ended
+  }
+
   match taster.state {
     :live(_) => taster.state = if scores.size == @plan.score_count() {
       :completed(scores)

@@ -115,6 +115,18 @@ test "an abandoned session can't be completed, even once its taster is back" {
   expect study.tasters["a"].state == :completed([8, 9])
 }
 
+test "scores for other codes are refused, even if a restored backup reuses a session's number" {
+  var study = study_of(2)
+  _ = study.welcome(["bob"])
+  var restored = copy study
+  stale = study.arrive("ann", noon)
+  restored.release_absent(Set(), noon)
+  fresh = restored.arrive("ann", noon)
+  expect fresh.session == stale.session
+  expect restored.record(stale, [9, 1], noon) fails :session_ended
+  restored.record(fresh, [2, 8], noon)
+}
+
 test "a ballot can be set for as long as every session is abandoned" {
   var study = study_of(2)
   first = study.arrive("a", noon)

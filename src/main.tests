@@ -549,11 +549,30 @@ test "a taster who comes back with an ID that looks the same is the same taster"
   })
 }
 
-test "any ID starts a session, even q or a stray score" with scenarios {
-  id = each("q", "5")
+const id_prompt = "Your taster ID: "
+
+fn id_query(typed: Str) -> Text { "If {typed} is your ID, type yes. If not, type your ID: " }
+
+test "stray scores at the ID prompt are queried, and start no session" with scenarios {
   with_study("Oat Soy", () => {
-    expect run_command("booth s", input: "{id}\n1\n2\n").exit_code == 0
+    before = contents_of("s/study.json")
+    booth = run_command("booth s", input: "7\n4\n5\n")
+    expect booth.stdout == id_prompt + id_query("7") + id_query("4") + id_query("5")
+    expect booth.exit_code == 1 and booth.stderr.contains("You left")
+    expect contents_of("s/study.json") == before
+  })
+}
+
+test "q or a number is an ID after a yes, or on the command line, and is queried when it's known"
+    with scenarios {
+  id = each("q", "5")
+  (arguments, typed) = each(("", "{id}\nyes\n"), (copy id, ""))
+  with_study("Oat Soy", () => {
+    expect run_command("booth s {arguments}", input: "{typed}1\n2\n").exit_code == 0
     expect saved_scores() == ["{id}:1", "{id}:2"]
+
+    again = run_command("booth s", input: "{id}\nyes\n")
+    expect again.stdout == id_prompt + id_query(id) and again.stderr.contains("already finished")
   })
 }
 

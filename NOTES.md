@@ -28,14 +28,19 @@
 11. Renaming changes no order, code, question, session or score.
 12. A rename that's cut short leaves the old name or the new one, and two renames of different products
     at the same moment don't undo each other.
+13. Scores and the letters `q`, `b` and `y`, typed alone at the ID prompt, never start a session without
+    a `yes`.
 
 ## Other rules
 - Among equally covered orders, a new taster gets the one with the lowest number.
 - A taster's ID ignores case, characters that don't show, the spaces around it and the width of its
   gaps. It can't look blank or have control characters. The results use the spelling from their first
   visit. Letters that only look alike, such as a Latin and a Cyrillic a, make two IDs.
-- IDs aren't checked against a list of the panel. Any ID at the prompt starts a session, even `q`, a
-  misspelling or a stray score.
+- IDs aren't checked against a list of the panel, so a misspelling starts a session.
+- The ID prompt queries a whole number of any size, with or without a sign and in any script's digits.
+  It queries known tasters too, and claims no order meanwhile. `yes` and `no` work in any case. Any other
+  answer is taken as it would be at the ID prompt, so a blank line goes back there. At that prompt
+  itself, `yes` and `no` are ordinary IDs.
 - Someone has walked away when their booth's process ends, for any reason, or when the idle limit
   passes. If they return, they start again at their first sample.
 - A returning taster keeps their order even if it was refilled, and later arrivals even that out.

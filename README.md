@@ -20,6 +20,13 @@ the taster's ID it asks for one, so a booth can run in a loop all day.
     ./tasting booth milk Ann
     printf '7\n4\n8\n5\n' | ./tasting booth milk Bob
 
+A whole number, `q`, `b` or `y` at the ID prompt may have been meant for a session that has ended, so
+the booth checks. `yes` goes on with that ID, and `no` asks again. An ID on the command line is never
+queried.
+
+    Your taster ID: 7
+    If 7 is your ID, type yes. If not, type your ID: Ann
+
 At any time, the leader can get the mean scores with the tables of imbalance, or every score as CSV:
 
     ./tasting report milk
@@ -154,6 +161,7 @@ functions that save the study, save the key, and make the folder and its locks.
   renames and with a ballot, and that the key stays private.
 - The booth's idle timer and which answers restart it, its retries, and the wait for the study's lock.
 - That on a terminal, nothing typed before a prompt is taken as its answer.
+- That a stray score or letter starts no session without a `yes`. The ID prompt is compared with a model.
 - The whole report and the CSV, which are compared with a model over generated days at the booths.
 
 **Checked at run time:** a study file that's read has to have a code for every cup and none twice, an

@@ -587,7 +587,7 @@ table IdLine   | typed: Str             | meaning: Meaning {
   spaced_score | " 12\u{a0}"            | :stray
   signed_score | "+7"                   | :stray
   padded_score | "007"                  | :stray
-  pasted_score | "\u{feff}7"            | :stray
+  pasted_score | "\u{200b}7"            | :stray
   wide_score   | "７"                   | :stray
   zero         | "0"                    | :stray
   negative     | "-3"                   | :stray

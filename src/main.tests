@@ -1,4 +1,5 @@
 // These tests run the real main on a simulated machine.
+import io
 import json
 import sim
 import tasks
@@ -845,6 +846,28 @@ test "time that's lost to a failing disk counts against the idle limit" with sce
     wait(2m)
     set_disk_fault(:ok)
     expect ann.wait_for_exit(5s) == 1 and ann.stderr().contains("This session has ended")
+  })
+}
+
+fn move_folder(from: Str, to: Str) {
+  scenarios.main_host().run_function(() => {
+    io.rename("./{from}", "./{to}") catch error { panic("{error}") }
+  })
+}
+
+test "a booth waits for a folder that's moved away for a moment" with scenarios {
+  with_study("Oat Soy", () => {
+    ann = sit_down("Ann")
+    ann.type_text("7\n")
+    wait_for_sample(ann, 2)
+    move_folder("s", "away")
+    ann.type_text("4\n")
+    wait(2s)
+    expect ann.stderr()
+      == "Still trying to save. Please call the panel leader: there's no study in that folder.\n"
+
+    move_folder("away", "s")
+    expect ann.wait_for_exit(5s) == 0 and saved_scores() == ["Ann:7", "Ann:4"]
   })
 }
 

@@ -849,11 +849,13 @@ test "time that's lost to a failing disk counts against the idle limit" with sce
   })
 }
 
-fn move_folder(from: Str, to: Str) {
+fn by_hand(act: fn() fails io.Error) {
   scenarios.main_host().run_function(() => {
-    io.rename("./{from}", "./{to}") catch error { panic("{error}") }
+    act() catch error { panic("{error}") }
   })
 }
+
+fn move_folder(from: Str, to: Str) { by_hand(() => io.rename("./{from}", "./{to}")) }
 
 test "a booth waits for a folder that's moved away for a moment" with scenarios {
   with_study("Oat Soy", () => {
@@ -868,6 +870,106 @@ test "a booth waits for a folder that's moved away for a moment" with scenarios 
 
     move_folder("away", "s")
     expect ann.wait_for_exit(5s) == 0 and saved_scores() == ["Ann:7", "Ann:4"]
+  })
+}
+
+type Outage =
+  | moved_away
+  | empty_folder
+  | file_in_its_place
+  | study_missing
+  | study_empty
+  | study_cut_short
+
+// Returns what study.json held.
+fn Outage.begin(self) -> Text {
+  saved = contents_of("s/study.json")
+  if self is :moved_away | :empty_folder | :file_in_its_place { move_folder("s", "away") }
+  match self {
+    :moved_away => {}
+    :empty_folder => by_hand(() => io.make_folders("s"))
+    :file_in_its_place => write_file("s", "")
+    :study_missing => remove_file("s/study.json")
+    :study_empty => write_file("s/study.json", "")
+    :study_cut_short => write_file("s/study.json", saved.first_bytes(saved.size / 2))
+  }
+
+  saved
+}
+
+fn Outage.end(self, saved: Str) {
+  if self is :moved_away | :empty_folder | :file_in_its_place {
+    by_hand(() => io.remove("s"))  // This fails if a folder in its place hasn't stayed empty.
+    move_folder("away", "s")
+  } else if saved.starts_with(read_file("s/study.json") else "") {
+    // A save that was under way may have replaced the file, and then that's kept.
+    write_file("s/study.json", saved)
+  }
+}
+
+test "at whatever point of a save an outage begins, every sitting survives it" with scenarios {
+  outage = each(Outage.all)
+  with_study("Oat Soy", () => {
+    (ann, bob) = (sit_down("Ann"), sit_down("Bob"))
+    ann.type_text("7\n")
+    wait_for_sample(ann, 2)
+    (_, saved) = stalling(
+      () => {
+        ann.type_text("4\n")
+        wait(2s)
+      },
+      () => outage.begin(),
+    )
+
+    bob.type_text("1\n2\n")
+    wait(2s)
+    outage.end(saved)
+    expect ann.wait_for_exit(5s) == 0 and bob.wait_for_exit(5s) == 0
+    expect saved_scores() == ["Ann:7", "Ann:4", "Bob:1", "Bob:2"]
+  })
+}
+
+test "a booth that's starting as an outage begins leaves nothing behind, and harms no sitting"
+    with scenarios {
+  outage = each(Outage.moved_away, Outage.empty_folder)
+  with_study("Oat Soy", () => {
+    bob = sit_down("Bob")
+    (ann, saved) = stalling(() => run_command("booth s Ann"), () => outage.begin())
+    outage.end(saved)
+    bob.type_text("1\n2\n")
+    expect ann.exit_code == 1 and bob.wait_for_exit(5s) == 0
+    expect saved_scores() == ["Bob:1", "Bob:2"]
+  })
+}
+
+test "an outage stops a new command at once, and a seated booth at the idle limit" with scenarios {
+  outage = each(Outage.all)
+  with_study("Oat Soy --idle 1m", () => {
+    ann = sit_down("Ann")
+    saved = outage.begin()
+    for command in ["booth s Bob", "report s", "ballot s Aroma", "rename s Oat Pea"] {
+      expect start_command(command).wait_for_exit(500ms) == 1
+    }
+
+    ann.type_text("7\n")
+    expect ann.wait_for_exit(59s) is none and ann.stderr().count("Still trying to save.") == 1
+    expect ann.wait_for_exit(3s) == 1
+    outage.end(saved)
+    expect head_count() == "0 completed, 0 live, 1 abandoned"
+  })
+}
+
+test "a different study that appears during an outage ends the session, and is left alone"
+    with scenarios {
+  with_study("Oat Soy", () => {
+    ann = sit_down("Ann")
+    move_folder("s", "away")
+    ann.type_text("7\n")
+    expect ann.wait_for_exit(2s) is none
+    expect run_command("init s Oat Soy").exit_code == 0
+    other = contents_of("s/study.json")
+    expect ann.wait_for_exit(5s) == 1 and ann.stderr().contains("the study was replaced")
+    expect contents_of("s/study.json") == other
   })
 }
 
@@ -1705,21 +1807,15 @@ test "whatever fails, a rename leaves the old name or the new one" with scenario
   })
 }
 
-// Stalls the command before one of its file operations, for as long as `meanwhile` takes. Between
-// them, a test's runs try every operation, and the end.
-fn stalling<R: Owned>(
-  command: Str,
-  input: Str,
-  meanwhile: concurrent fn() -> R,
-) -> (CommandResult, R) {
+// Stalls the commands before one of the file operations that they make during `work`, for as long
+// as `meanwhile` takes. Between them, a test's runs try every operation, and the end.
+fn stalling<A: Owned, B: Owned>(
+  work: concurrent fn() -> A,
+  meanwhile: concurrent fn() -> B,
+) -> (A, B) {
   beyond_last = 80
   operation = each(1..=beyond_last)
-  (stalled, outcome) = sim.pause_at_file_operation(
-    operation,
-    5m,
-    () => run_command(command, input: input),
-    _ => meanwhile(),
-  )
+  (stalled, outcome) = sim.pause_at_file_operation(operation, 5m, work, _ => meanwhile())
   if operation == beyond_last { expect outcome is none }
   (stalled, outcome else meanwhile())
 }
@@ -1743,12 +1839,15 @@ test "wherever a command stalls and has its lock removed, no change that succeed
     (Writer.rename, Writer.other_rename),
   )
   with_study("Oat Soy", () => {
-    (stalled, other) = stalling(first.command, first.input, () => {
-      remove_file("s/study.lock")
-      started = start_command(second.command, piped_input: second.input)
-      _ = started.wait_for_exit(10s)
-      started
-    })
+    (stalled, other) = stalling(
+      () => run_command(first.command, input: first.input),
+      () => {
+        remove_file("s/study.lock")
+        started = start_command(second.command, piped_input: second.input)
+        _ = started.wait_for_exit(10s)
+        started
+      },
+    )
 
     expect other.wait_for_exit(5s) == 0 and second.has_left_its_trace()
     if stalled == failure("the tasting has begun") {

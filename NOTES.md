@@ -30,6 +30,7 @@
     at the same moment don't undo each other.
 13. Scores and the letters `q`, `b` and `y`, typed alone at the ID prompt, never start a session without
     a `yes`.
+14. A taster's sitting survives an outage that ends within the idle limit.
 
 ## Other rules
 - Among equally covered orders, a new taster gets the one with the lowest number.
@@ -88,9 +89,12 @@
   someone who had abandoned a session, and so may have tasted some samples before.
 - The CSV is plain UTF-8 with no byte-order mark. A cell that could run as a formula, such as the name
   `-10% sugar`, gets a `'` in front.
-- If a score can't be saved, the booth says so and keeps trying until the idle limit. That time counts
-  against the taster: with a limit of 10 minutes, a score that's typed after 9 and can't be saved for 2
-  more ends the session.
+- If a score can't be saved, the booth says so and tries ten times a second until the idle limit. That
+  goes for a failing disk, a folder that's missing or empty, and a `study.json` that's missing or damaged.
+  The time counts against the taster: with a limit of 10 minutes, a score that's typed after 9 and can't
+  be saved for 2 more ends the session.
+- A different study in the folder ends the session at once. A booth that's starting, and the leader's
+  commands, don't wait for a study that's missing or damaged.
 - Any other command, or a booth that's starting, gives up after waiting 30 seconds in all for the study's
   locks. If `study.lock` is removed under a stalled command, whoever would save still waits for it.
 - A booth's failures leave out the folder's path, since it may be named after the products.

@@ -71,22 +71,28 @@ fn serve(path: Path, taster: TasterId?) {
 
 fn confirm_saved() { io.write_stdout("\nYour scores are saved. Thank you!\n") }
 
-// A failing disk shouldn't cost a taster their sitting, so this tries for as long as the session
-// could still be live.
+// A failing disk or an outage shouldn't cost a taster their sitting, so this tries for as long as
+// the session could still be live. It tries often, since an outage may end just short of that.
 fn record_patiently(path: Path, seat: Seat, scores: [Int]) {
   claim if succeeds { folder.record(seat: seat, scores: scores) returned _ }
 
   deadline = Clock.monotonic() + seat.plan.idle_limit
   var has_warned = false
   loop {
-    folder.record(path, seat, scores) catch io.Error(error) {
-      if Clock.monotonic() >= deadline { fail error }
+    folder.record(path, seat, scores) catch failure {
+      reason: Text = match failure {
+        io.Error(error) => "{error.reason}"
+        folder.Problem(problem) if problem is :no_study | :damaged_study => problem.message
+        else => fail failure
+      }
+
+      if Clock.monotonic() >= deadline { fail failure }
       if not has_warned {
-        io.print_error("Still trying to save. Please call the panel leader: {error.reason}.")
+        io.print_error("Still trying to save. Please call the panel leader: {reason}.")
       }
 
       has_warned = true
-      if tasks.sleep(1s) is not :woke { fail error }
+      if tasks.sleep(100ms) is not :woke { fail failure }
       continue
     }
 

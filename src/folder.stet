@@ -7,6 +7,7 @@
 //
 // The kernel drops a lock when its process ends, however that happens. So a session's file shows
 // whether its booth is running, and a booth that crashes has nothing to clean up.
+import file_details
 import io
 import json { Json }
 import ./plan { Ballot, Plan }
@@ -27,23 +28,39 @@ data Key { study_id: Text? = none, products: List<Text> }
 
 Key is Json { is_saved = true }
 
-// Saving study.json comes last, so a run that's cut short leaves no study, and can be repeated.
-pub fn create(folder: Path, study: Study, names: [Text]) {
-  io.make_folders(folder)
-  _lock = lock_to_write(folder)
-  if has_study(folder) { fail Problem.has_study }
-  save_key(folder, Key { study_id: study.plan.id, products: names })
-  save(folder, study)
+// The study and its locks are reached through the open folder. If that's moved in the middle of a
+// turn, the turn still sees one study, and doesn't save it in whatever has taken the folder's
+// place.
+type Place { path: Path, folder: io.Folder }
+
+fn open_study(path: Path) -> Place {
+  folder = io.Folder.open_to_edit(path) catch io.Error { reason: :missing | :not_folder, .. } {
+    fail Problem.no_study
+  }
+
+  if not has_study(folder) { fail Problem.no_study }
+  Place { path, folder }
 }
 
-pub fn read_study(folder: Path) -> Study {
-  _lock = lock_to_read(folder)
-  load_as_of(folder, Clock.now())
+// Saving study.json comes last, so a run that's cut short leaves no study, and can be repeated.
+pub fn create(path: Path, study: Study, names: [Text]) {
+  io.make_folders(path)
+  place = Place { path, folder: io.Folder.open_to_edit(path) }
+  _lock = lock_to_write(place.folder)
+  if has_study(place.folder) { fail Problem.has_study }
+  save_key(path, Key { study_id: study.plan.id, products: names })
+  save(place, study)
+}
+
+pub fn read_study(path: Path) -> Study {
+  place = open_study(path)
+  _lock = lock_to_read(place.folder)
+  load_as_of(place, Clock.now())
 }
 
 // The ballot is made under the lock, so that it's checked against the study that it's saved in.
-pub fn set_ballot<E>(folder: Path, make: fn(Study) -> Ballot fails E) -> Ballot {
-  change(folder, (edit study, _) => {
+pub fn set_ballot<E>(path: Path, make: fn(Study) -> Ballot fails E) -> Ballot {
+  change(open_study(path), (edit study, _) => {
     ballot = make(study)
     study.set_ballot(ballot)
     ballot
@@ -52,13 +69,13 @@ pub fn set_ballot<E>(folder: Path, make: fn(Study) -> Ballot fails E) -> Ballot 
 
 // This holds the study's lock, so it takes turns with other renames and with setting a ballot. Only
 // the key is saved, which no booth reads.
-pub fn change_names<R: Owned, E>(folder: Path, apply: fn(edit List<Text>, Plan) -> R fails E) -> R {
-  check_has_study(folder)
-  _lock = lock_to_write(folder)
-  study = load_as_of(folder, Clock.now())
-  var names = read_names(folder, study)
+pub fn change_names<R: Owned, E>(path: Path, apply: fn(edit List<Text>, Plan) -> R fails E) -> R {
+  place = open_study(path)
+  _lock = lock_to_write(place.folder)
+  study = load_as_of(place, Clock.now())
+  var names = read_names(path, study)
   outcome = apply(edit names, study.plan)
-  save_key(folder, Key { study_id: study.plan.id, products: names })
+  save_key(path, Key { study_id: study.plan.id, products: names })
   outcome
 }
 
@@ -66,7 +83,7 @@ pub fn change_names<R: Owned, E>(folder: Path, apply: fn(edit List<Text>, Plan) 
 pub type Seat { pub readonly plan: Plan, pub readonly ticket: Ticket, _lock: io.File }
   claim @ticket.codes.size == @plan.products
 
-pub fn take_seat(folder: Path, name: Str) -> Seat {
+pub fn take_seat(path: Path, name: Str) -> Seat {
   // The seat has the codes of the order that was saved for this taster.
   claim if succeeds {
     any save(_, saved) returned _ {
@@ -80,17 +97,18 @@ pub fn take_seat(folder: Path, name: Str) -> Seat {
   // That taster is the one who was named.
   claim if succeeds { Study.arrive(name: name) returned result.ticket }
 
-  change(folder, (edit study, now) => {
+  place = open_study(path)
+  change(place, (edit study, now) => {
     // A backup that's put back has forgotten the later sessions, whose booths may still be running.
     // If the numbers ran in sequence, they'd be given out again.
     ticket = study.arrive(name, now, skipped: Size(Random.below(1_000_000_000)))
 
     // This is locked before the session is saved, so that nobody finds it live and unlocked.
-    Seat { plan: study.plan, ticket, _lock: lock_session(folder, ticket.session) }
+    Seat { plan: study.plan, ticket, _lock: lock_session(place.folder, ticket.session) }
   })
 }
 
-pub fn record(folder: Path, seat: Seat, scores: [Int]) {
+pub fn record(path: Path, seat: Seat, scores: [Int]) {
   // A full set of scores is saved as this taster's, in the study that they sat down to.
   claim if succeeds and scores.size == seat.plan.score_count() {
     any save(_, saved) returned _ {
@@ -104,7 +122,8 @@ pub fn record(folder: Path, seat: Seat, scores: [Int]) {
       and saved.plan.codes[taster.order] == seat.ticket.codes
   }
 
-  change(folder, (edit study, now) => {
+  place = open_study(path)
+  change(place, (edit study, now) => {
     if study.plan != Plan { ..seat.plan, ballot: study.plan.ballot } { fail Problem.replaced_study }
 
     // The ballot can only have changed after this session was abandoned.
@@ -113,16 +132,18 @@ pub fn record(folder: Path, seat: Seat, scores: [Int]) {
     // allow(slow-guard): a session has a handful of scores, and the save costs far more.
     study.record(seat.ticket, scores, now)
   })
+
+  // The folder may have been given up for a copy meanwhile, and that wouldn't have these scores.
+  if not is_in_place(place) { fail Problem.no_study }
 }
 
 // Every change goes through here, one process at a time, so each sees all that came before it.
-fn change<R: Owned, E>(folder: Path, apply: fn(edit Study, Moment) -> R fails E) -> R {
-  check_has_study(folder)
-  _lock = lock_to_write(folder)
+fn change<R: Owned, E>(place: Place, apply: fn(edit Study, Moment) -> R fails E) -> R {
+  _lock = lock_to_write(place.folder)
   now = Clock.now()
-  var study = load_as_of(folder, now)
+  var study = load_as_of(place, now)
   outcome = apply(edit study, now)
-  save(folder, study)
+  save(place, study)
   outcome
 }
 
@@ -155,24 +176,23 @@ fn save_key(folder: Path, key: Key) {
 // one machine. A file's holds on all of them, but only until somebody removes the file.
 type Turn { _file: io.File, _folder: io.Lock? }
 
-fn lock_to_write(folder: Path) -> Turn {
+fn lock_to_write(folder: io.Folder) -> Turn {
   deadline = Clock.monotonic() + lock_wait
 
   // The file has the usual permissions, unlike io.lock's, so booths can run as different users.
-  file = io.open_to_write("{folder}/study.lock", durable: false)
+  file = folder.open_to_write("study.lock", durable: false)
   file.lock(lock_wait)
-  whole = io.lock("{folder}/", deadline - Clock.monotonic())
+  whole = folder.lock(deadline - Clock.monotonic())
 
   // The last holder may have died between its rename and its sync. Without this, an answer such as
   // "you've already finished" could be undone by a power cut.
-  io.sync(folder)
+  folder.sync()
   Turn { _file: file, _folder: whole }
 }
 
 // This works in a read-only folder too. A reader can't undo a save, so the file's lock is enough.
-fn lock_to_read(folder: Path) -> Turn {
-  check_has_study(folder)
-  file = io.open("{folder}/study.lock") catch io.Error { reason: :missing, .. } {
+fn lock_to_read(folder: io.Folder) -> Turn {
+  file = folder.open("study.lock") catch io.Error { reason: :missing, .. } {
     return lock_to_write(folder)
   }
 
@@ -180,14 +200,21 @@ fn lock_to_read(folder: Path) -> Turn {
   Turn { _file: file, _folder: none }
 }
 
-fn check_has_study(folder: Path) {
-  if not has_study(folder) { fail Problem.no_study }
+fn is_in_place(place: Place) -> Bool {
+  opened = place.folder.stat() else return false
+  io.stat(place.path) is some(there) and there.is_same_file(opened)
 }
 
-fn has_study(folder: Path) -> Bool { io.exists("{folder}/study.json") }
+fn has_study(folder: io.Folder) -> Bool { folder.exists("study.json") }
+
+// An open folder follows no link, and study.json may be one to another file in there.
+fn study_file(place: Place) -> Text {
+  if place.folder.stat("study.json")?.kind != :link { return "study.json" }
+  file_details.resolve_inside_text(place.path, "study.json", :follow)
+}
 
 // Loads the study, and abandons the sessions of those who've left since it was saved.
-fn load_as_of(folder: Path, now: Moment) -> Study {
+fn load_as_of(place: Place, now: Moment) -> Study {
   // A live session counts as running if its booth was found, and otherwise only after a search.
   claim before Study.release_absent(_, running, at) {
     at == now and every session in running { is_running(session: session) returned true }
@@ -207,7 +234,7 @@ fn load_as_of(folder: Path, now: Moment) -> Study {
     any Study.release_absent(released, _, _) returned _ { released == result }
   }
 
-  saved = io.read("{folder}/study.json")
+  saved = place.folder.read(study_file(place))
   var study = json.decode_saved<Study>(saved) catch _ { fail Problem.damaged_study }
   var running = Set<Size>()
   live = study.live_sessions()
@@ -216,35 +243,33 @@ fn load_as_of(folder: Path, now: Moment) -> Study {
       running.has(done) or is_running(session: done) returned false
     }
 
-    if is_running(folder, session) { running.add(session) }
+    if is_running(place.folder, session) { running.add(session) }
   }
 
   study.release_absent(running, now)
   study
 }
 
-fn session_file(folder: Path, session: Size) -> Path { "{folder}/study-sessions/{session}.lock" }
+fn session_file(session: Size) -> Text { "study-sessions/{session}.lock" }
 
-fn lock_session(folder: Path, session: Size) -> io.File {
-  io.make_folders("{folder}/study-sessions", durable: false)
-  file = io.open_to_write(session_file(folder, session), durable: false)
+fn lock_session(folder: io.Folder, session: Size) -> io.File {
+  folder.make_folders("study-sessions", durable: false)
+  file = folder.open_to_write(session_file(session), durable: false)
   file.lock(lock_wait)
   file
 }
 
 // The probe takes a shared lock, so that two readers can't mistake each other for a booth.
-fn is_running(folder: Path, session: Size) -> Bool {
+fn is_running(folder: io.Folder, session: Size) -> Bool {
   // A lock that's held means a running booth, and no other failure does.
   claim if succeeds {
     result == (io.File.lock failed io.Error { reason: :busy, .. })
   }
 
-  file = io.open(session_file(folder, session)) catch io.Error { reason: :missing, .. } {
-    return false
-  }
+  file = folder.open(session_file(session)) catch io.Error { reason: :missing, .. } { return false }
 
   file.lock(0s, shared: true) catch io.Error { reason: :busy, .. } { return true }
   false
 }
 
-fn save(folder: Path, study: Study) { io.save("{folder}/study.json", json.encode(study)) }
+fn save(place: Place, study: Study) { place.folder.save(study_file(place), json.encode(study)) }

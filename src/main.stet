@@ -28,7 +28,8 @@ claim before folder.save_key(_, now) {
     or last folder.has_study returned false
 }
 
-// Those are the only ways to change a study. The rest of these make the folder and the locks.
+// Those are the only ways to change a study. The rest of these make or open the folder and the
+// locks.
 claim never uses files except [
   files.read,
   folder.save,
@@ -38,6 +39,7 @@ claim never uses files except [
   folder.lock_session,
   folder.is_running,
   io.make_folders,
+  io.Folder.open_to_edit,
 ]
 
 // A study is loaded as of the clock's time, which is read after any wait for the lock.

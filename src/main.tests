@@ -1,4 +1,5 @@
 // These tests run the real main on a simulated machine.
+import file_details
 import io
 import json
 import sim
@@ -93,6 +94,32 @@ test "damaged files are reported, and a lost lock file does no harm" with scenar
     expect run_command("sheet s") == failure("study-key.json is damaged, or is from another study")
     write_file("s/study.json", "\{}")
     expect run_command("sheet s") == failure("study.json is damaged, or is from a newer version")
+  })
+}
+
+test "study.json may be a link within its folder, which may be reached by a link" with scenarios {
+  with_study("Oat Soy", () => {
+    by_hand(() => {
+      io.rename("s/study.json", "s/round1.json")
+      file_details.make_symlink("round1.json", "s/study.json")
+      io.rename("s", "real")
+      file_details.make_symlink("real", "s")
+    })
+
+    _ = taste("Ann", "1 2")
+    expect scores_of("Ann") == "1 2" and contents_of("real/round1.json").contains("Ann")
+  })
+}
+
+test "the results can be read from a read-only folder" with scenarios {
+  with_study("Oat Soy", () => {
+    _ = taste("Ann", "1 2")
+    by_hand(() => {
+      file_details.chmod("s/study.lock", 0o444)
+      file_details.chmod("s", 0o555)
+    })
+
+    expect scores_of("Ann") == "1 2"
   })
 }
 
@@ -926,6 +953,33 @@ test "at whatever point of a save an outage begins, every sitting survives it" w
     outage.end(saved)
     expect ann.wait_for_exit(5s) == 0 and bob.wait_for_exit(5s) == 0
     expect saved_scores() == ["Ann:7", "Ann:4", "Bob:1", "Bob:2"]
+  })
+}
+
+// The same happens to a folder that's moved to another disk and back.
+fn replace_folder_by_copy() {
+  move_folder("s", "old")
+  by_hand(() => {
+    io.make_folders("s/study-sessions")
+    for name in io.list_names("old/study-sessions") { io.save("s/study-sessions/{name}", "") }
+    for name in ["study.json", "study-key.json"] { io.copy_file("old/{name}", "s/{name}") }
+  })
+}
+
+test "scores that went into a folder as a copy replaced it aren't called saved" with scenarios {
+  with_study("Oat Soy", () => {
+    ann = sit_down("Ann")
+    ann.type_text("7\n")
+    wait_for_sample(ann, 2)
+    (code, _) = stalling(
+      () => {
+        ann.type_text("4\n")
+        ann.wait_for_exit(5s)
+      },
+      () => replace_folder_by_copy(),
+    )
+
+    expect (code, scores_of("Ann")) is (0, "7 4") | (1, "")
   })
 }
 

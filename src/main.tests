@@ -966,7 +966,8 @@ fn replace_folder_by_copy() {
   })
 }
 
-test "scores that went into a folder as a copy replaced it aren't called saved" with scenarios {
+test "at whatever point of a save a copy replaces the folder, the scores end up in the copy"
+    with scenarios {
   with_study("Oat Soy", () => {
     ann = sit_down("Ann")
     ann.type_text("7\n")
@@ -979,7 +980,20 @@ test "scores that went into a folder as a copy replaced it aren't called saved" 
       () => replace_folder_by_copy(),
     )
 
-    expect (code, scores_of("Ann")) is (0, "7 4") | (1, "")
+    expect code == 0 and scores_of("Ann") == "7 4"
+  })
+}
+
+test "once a booth has saved in a folder that came back as a copy, the others find it running"
+    with scenarios {
+  with_study("Oat Soy", () => {
+    ann = sit_down("Ann")
+    replace_folder_by_copy()
+    ann.type_text("7\n")
+    wait_for_sample(ann, 2)
+    expect taste("Bob", "1 2") == codes_of(2)
+    ann.type_text("4\n")
+    expect ann.wait_for_exit(5s) == 0 and scores_of("Ann") == "7 4"
   })
 }
 

@@ -77,6 +77,17 @@ running `sheet` themselves, run the booths under another account, with a setgid 
 group and `umask 002` for everyone. Booths on several machines need a disk with working `flock`, and
 clocks that agree. Neither of those setups has been tested.
 
+### If the folder is out of reach
+
+A booth that's in a session says that it's still trying, and saves once the study is back, so long as
+that's within the idle limit. That covers a folder that's moved away, an empty one in its place, and a
+`study.json` that's cut short. A different study there ends the session. If you put back a backup of
+`study.json`, the scores that were saved after it are gone, and the sessions that began after it end.
+
+**A folder that comes back as a copy has lost its booths' locks,** and so may a share that's mounted
+again. Each booth takes its own back when it next saves, but a save elsewhere before then abandons its
+session.
+
 ### If the lock is busy
 
 `it's busy` means that another command has stalled in its turn at the study, as a booth does if it's

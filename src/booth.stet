@@ -55,15 +55,15 @@ fn serve(path: Path, taster: TasterId?) {
   }
 
   name = taster else ask_for_id()
-  seat = folder.take_seat(path, unicode.trim(name))
+  var seat = folder.take_seat(path, unicode.trim(name))
   io.write_stdout(greeting(seat))
 
   var scores = List<Int>()
   for position in 0..seat.ticket.codes.size {
     invariant scores.size == position * seat.plan.question_count()
 
-    scores.append(score_sample(path, seat, position))
-    record_patiently(path, seat, scores)
+    scores.append(score_sample(path, edit seat, position))
+    record_patiently(path, edit seat, scores)
   }
 
   confirm_saved()
@@ -73,13 +73,17 @@ fn confirm_saved() { io.write_stdout("\nYour scores are saved. Thank you!\n") }
 
 // A failing disk or an outage shouldn't cost a taster their sitting, so this tries for as long as
 // the session could still be live. It tries often, since an outage may end just short of that.
-fn record_patiently(path: Path, seat: Seat, scores: [Int]) {
-  claim if succeeds { folder.record(seat: seat, scores: scores) returned _ }
+fn record_patiently(path: Path, edit seat: Seat, scores: [Int]) {
+  claim if succeeds {
+    any folder.record(_, seated, given) returned _ {
+      seated.plan == old seat.plan and seated.ticket == old seat.ticket and given == scores
+    }
+  }
 
   deadline = Clock.monotonic() + seat.plan.idle_limit
   var has_warned = false
   loop {
-    folder.record(path, seat, scores) catch failure {
+    folder.record(path, edit seat, scores) catch failure {
       reason: Text = match failure {
         io.Error(error) => "{error.reason}"
         folder.Problem(problem) if problem is :no_study | :damaged_study => problem.message
@@ -139,7 +143,7 @@ fn may_be_stray(typed: Str) -> Bool {
 }
 
 // Returns the scores that the taster keeps for this sample.
-fn score_sample(path: Path, seat: Seat, position: Size) -> List<Int> {
+fn score_sample(path: Path, edit seat: Seat, position: Size) -> List<Int> {
   claim if succeeds { result.size == seat.plan.question_count() }
 
   codes = seat.ticket.codes
@@ -148,7 +152,7 @@ fn score_sample(path: Path, seat: Seat, position: Size) -> List<Int> {
     else return [before_idle(seat, () => ask_for_only_score(heading, seat.plan.top_score))]
 
   io.write_stdout("{heading}.\n")
-  fill_in(path, seat, ballot)
+  fill_in(path, edit seat, ballot)
 }
 
 fn ask_for_only_score(heading: Str, top: TopScore) -> Int {
@@ -163,7 +167,7 @@ fn ask_for_only_score(heading: Str, top: TopScore) -> Int {
 // The answers that restart the idle limit.
 type Progress = scored(Int) | kept
 
-fn fill_in(path: Path, seat: Seat, ballot: Ballot) -> List<Int> {
+fn fill_in(path: Path, edit seat: Seat, ballot: Ballot) -> List<Int> {
   // These are the scores that the taster agreed to keep.
   claim if succeeds { last ask_to_keep(shown) returned true and shown == result }
   claim if succeeds { fits_ballot(result, ballot) }
@@ -178,7 +182,7 @@ fn fill_in(path: Path, seat: Seat, ballot: Ballot) -> List<Int> {
     }
 
     // This only shows that the taster is still here, since the score may yet be taken back.
-    record_patiently(path, seat, [])
+    record_patiently(path, edit seat, [])
   }
 }
 

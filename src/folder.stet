@@ -80,7 +80,7 @@ pub fn change_names<R: Owned, E>(path: Path, apply: fn(edit List<Text>, Plan) ->
 }
 
 // A booth's place in the study. Dropping it abandons the session, unless that's been completed.
-pub type Seat { pub readonly plan: Plan, pub readonly ticket: Ticket, _lock: io.File }
+pub type Seat { pub readonly plan: Plan, pub readonly ticket: Ticket, lock: io.File }
   claim @ticket.codes.size == @plan.products
 
 pub fn take_seat(path: Path, name: Str) -> Seat {
@@ -104,11 +104,13 @@ pub fn take_seat(path: Path, name: Str) -> Seat {
     ticket = study.arrive(name, now, skipped: Size(Random.below(1_000_000_000)))
 
     // This is locked before the session is saved, so that nobody finds it live and unlocked.
-    Seat { plan: study.plan, ticket, _lock: lock_session(place.folder, ticket.session) }
+    Seat { plan: study.plan, ticket, lock: lock_session(place.folder, ticket.session) }
   })
 }
 
-pub fn record(path: Path, seat: Seat, scores: [Int]) {
+pub fn record(path: Path, edit seat: Seat, scores: [Int]) {
+  claim seat.plan == old seat.plan and seat.ticket == old seat.ticket
+
   // A full set of scores is saved as this taster's, in the study that they sat down to.
   claim if succeeds and scores.size == seat.plan.score_count() {
     any save(_, saved) returned _ {
@@ -118,11 +120,27 @@ pub fn record(path: Path, seat: Seat, scores: [Int]) {
 
   // They count for the codes that this booth showed, whatever has become of the files since.
   claim before save(_, saved) {
-    saved.tasters.get(seat.ticket.key) is some(taster)
-      and saved.plan.codes[taster.order] == seat.ticket.codes
+    saved.tasters.get(old seat.ticket.key) is some(taster)
+      and saved.plan.codes[taster.order] == old seat.ticket.codes
   }
 
   place = open_study(path)
+  save_scores(place, seat, scores) catch Refusal.session_ended {
+    // If the folder has come back as a copy, it may only be that nobody holds the session's file.
+    session = seat.ticket.session
+    if is_running(place.folder, session) or not place.folder.exists(session_file(session)) {
+      fail Refusal.session_ended
+    }
+
+    seat.lock = lock_session(place.folder, session)
+    save_scores(place, seat, scores)
+  }
+
+  // The folder may have been given up for a copy meanwhile, and that wouldn't have these scores.
+  if not is_in_place(place) { fail Problem.no_study }
+}
+
+fn save_scores(place: Place, seat: Seat, scores: [Int]) {
   change(place, (edit study, now) => {
     if study.plan != Plan { ..seat.plan, ballot: study.plan.ballot } { fail Problem.replaced_study }
 
@@ -132,9 +150,6 @@ pub fn record(path: Path, seat: Seat, scores: [Int]) {
     // allow(slow-guard): a session has a handful of scores, and the save costs far more.
     study.record(seat.ticket, scores, now)
   })
-
-  // The folder may have been given up for a copy meanwhile, and that wouldn't have these scores.
-  if not is_in_place(place) { fail Problem.no_study }
 }
 
 // Every change goes through here, one process at a time, so each sees all that came before it.

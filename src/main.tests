@@ -580,6 +580,26 @@ test "a taster who comes back with an ID that looks the same is the same taster"
   })
 }
 
+test "a Turkish ID in another case is the same taster's" with scenarios {
+  (first, again) = each(("İpek", "ipek"), ("Işık", "IŞIK"))
+  with_study("Oat Soy", () => {
+    _ = taste(first, "1 2")
+    expect run_command("booth s {again}", input: "3\n4\n").stderr.contains("already finished")
+  })
+}
+
+test "a Turkish product's name in another case is refused in a question, and found by rename"
+    with scenarios {
+  with_study("İncir Soy", () => {
+    expect run_command("ballot s Aroma 'incir tadı'") == CommandResult {
+      exit_code: 2,
+      stderr: "tasting: bad question \"incir tadı\": it names a product\n",
+    }
+
+    expect run_command("rename s incir Fig") == renamed("İncir", "Fig")
+  })
+}
+
 const id_prompt = "Your taster ID: "
 
 fn id_query(typed: Str) -> Text { "If {typed} is your ID, type yes. If not, type your ID: " }

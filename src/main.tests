@@ -600,6 +600,23 @@ test "a Turkish product's name in another case is refused in a question, and fou
   })
 }
 
+test "wherever names are compared, the Turkish i's are one letter" with scenarios {
+  (first, other) = (each("I", "i", "İ", "ı"), each("I", "i", "İ", "ı"))
+  (name, again) = ("K{first}r", "k{other}r")
+  with_study("{name} Soy", () => {
+    expect run_command("init t {name} {again}").exit_code == 2
+    expect run_command("ballot s '{again} tadı'").stderr.contains("it names a product")
+    expect run_command("ballot s {first}z {other}z").stderr.contains("it repeats another")
+    expect run_command("rename s Soy {again}") == bad_name(again, taken_name)
+    expect run_command("rename s {again} Fig") == renamed(name, "Fig")
+
+    expect run_command("ballot s {name}").exit_code == 0
+    expect run_command("rename s Fig {again}").stderr.contains("ballot's questions")
+    _ = taste(name, "1 y 2 y")
+    expect run_command("booth s {again}").stderr.contains("already finished")
+  })
+}
+
 const id_prompt = "Your taster ID: "
 
 fn id_query(typed: Str) -> Text { "If {typed} is your ID, type yes. If not, type your ID: " }

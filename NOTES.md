@@ -37,6 +37,9 @@
 - A taster's ID ignores case, characters that don't show, the spaces around it and the width of its
   gaps. It can't look blank or have control characters. The results use the spelling from their first
   visit. Letters that only look alike, such as a Latin and a Cyrillic a, make two IDs.
+- Wherever IDs, names and questions are compared, `I`, `i`, `İ` and `ı` are one letter. Other accents
+  count. If an older study has two tasters or products that now read the same, it keeps both. The exact
+  spelling is found first, then one that differs only by the usual case and spacing, and then the first.
 - IDs aren't checked against a list of the panel, so a misspelling starts a session.
 - The ID prompt queries a whole number of any size, with or without a sign and in any script's digits.
   It queries known tasters too, and claims no order meanwhile. `yes` and `no` work in any case. Any other
@@ -75,8 +78,7 @@
 - A study and its key share a random ID, and a command that needs the key refuses one that has another.
   A study from before there were IDs takes any key that's as old and has the right number of names.
 - A key that's edited by hand is believed. Its names have to stay in their order, and aren't checked
-  against the ballot or the codes. If two of them read the same, `rename` picks the one that's spelled
-  exactly as OLD, or else the first.
+  against the ballot or the codes. If two of them read the same, `rename` picks as in an older study.
 - `rename` finds OLD as products' names are compared, and keeps NEW as it's typed. The line that it
   prints has U+FFFD for any control character, as the sheet does.
 - `rename` exits 2 if OLD isn't a product, or else if NEW looks blank, reads the same as another

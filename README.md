@@ -69,6 +69,10 @@ A session is live while its booth holds a file lock and the scores keep coming. 
 the taster types `q`, the booth ends for any reason, or `--idle` passes without a score or a `y`. A
 taster who comes back, at any booth, starts again with the same order and codes.
 
+IDs, names and questions ignore case, and take `I`, `i`, `İ` and `ı` for one letter, so `Kır` and `Kir`
+are one name. **Other accents still count:** `Işık` and `Isik` are two tasters, and so are `Οδυσσέας`
+and `ΟΔΥΣΣΕΑΣ`. An older study that has both `İpek` and `ipek` keeps both, each found by its own spelling.
+
 The exit code is 0 for success, 2 for bad arguments, and 1 for another failure or an unfinished
 session.
 

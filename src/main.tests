@@ -617,6 +617,26 @@ test "wherever names are compared, the Turkish i's are one letter" with scenario
   })
 }
 
+test "two tasters whom an earlier version told apart by an i both keep their sessions"
+    with scenarios {
+  (finished, unfinished) =
+    each(("Işık", "IŞIK"), ("IŞIK", "Işık"), ("İpek", "ipek"), ("ipek", "İpek"))
+  unseen = each("", "\u{200b}")
+  saved = first_study
+    .replace(`"ann":{"name":"Ann"`, "\"{unicode.name_key(finished)}\":\{\"name\":\"{finished}\"")
+    .replace(
+      `"bob":{"name":"Bob"`,
+      "\"{unicode.name_key(unfinished)}\":\{\"name\":\"{unfinished}\"",
+    )
+  with_machine(() => {
+    write_file("s/study.json", saved)
+    write_file("s/study-key.json", first_key)
+    expect run_command("booth s {finished}{unseen}").stderr.contains("already finished")
+    expect taste("{unfinished}{unseen}", "4 5") == ["243", "280"]
+    expect scores_of(finished) == "7 2" and scores_of(unfinished) == "4 5"
+  })
+}
+
 const id_prompt = "Your taster ID: "
 
 fn id_query(typed: Str) -> Text { "If {typed} is your ID, type yes. If not, type your ID: " }

@@ -52,19 +52,12 @@ pub fn rename(edit names: List<Text>, plan: Plan, old_name: Str, new_name: Str) 
     succeeds
   }
 
-  product = find_product(names, old_name) else fail BadName { typed: old_name, flaw: :unknown }
+  product = spelling.find(names, old_name) else fail BadName { typed: old_name, flaw: :unknown }
   if flaw_in(new_name, names, product, plan) is some(flaw) {
     fail BadName { typed: new_name, flaw }
   }
 
   replace(edit names[product], new_name)
-}
-
-// The exact spelling comes first, since an older or edited key may have two names that read the
-// same.
-fn find_product(names: [Text], name: Str) -> Size? {
-  wanted = reading(name)
-  names.find_where(known => known == name) else names.find_where(known => reading(known) == wanted)
 }
 
 fn flaw_in(name: Str, names: [Text], product: Size, plan: Plan) -> Flaw? {

@@ -60,6 +60,12 @@ test "of two names that read the same, the exact spelling is picked, or else the
   expect refusal(twins, "Oat milk", "OAT MILK")?.flaw == :repeated
 }
 
+test "two names that an earlier version told apart by an i are each found by their own spelling" {
+  twins: List<Text> = ["İncir", "incir"]
+  expect renamed(twins, each("İncir", " İNCir"), "Fig") == ("İncir", ["Fig", "incir"])
+  expect renamed(twins, each("incir", " INCIR"), "Fig") == ("incir", ["İncir", "Fig"])
+}
+
 test "the new name can't be in a question, as the ballot judges that" {
   typed = each("Aroma", " BODY ", "rice", "Ri\u{200b}ce", "like  coating")
   expect refusal(milks, "Oatt", typed) == BadName { typed, flaw: :in_question }

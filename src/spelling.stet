@@ -14,8 +14,39 @@ pub fn as_seen(text: Str) -> Text {
 
 pub fn looks_blank(text: Str) -> Bool { as_seen(text).is_empty() }
 
-// Two names read the same if these are equal. Case doesn't count.
-pub fn reading(name: Str) -> Text { unicode.name_key(as_seen(name)) }
+// Two names read the same if these are equal. Case doesn't count. Turkish pairs I with ı and İ with
+// i, while other languages pair I with i, so all four are one letter.
+pub fn reading(name: Str) -> Text { with_one_i(caseless(name)) }
+
+// This goes by Unicode's usual rules, which turn İ into an i and a separate dot.
+fn caseless(name: Str) -> Text { unicode.name_key(as_seen(name)) }
+
+fn with_one_i(lower: Str) -> Text {
+  if lower.is_ascii() { return lower }
+
+  decomposed = unicode.nfd(lower).replace("ı", "i")
+  unicode.graphemes(decomposed)
+    .map(letter => if letter.starts_with("i") {
+      letter.replace("\u{307}", "")
+    } else {
+      copy letter
+    })
+    .join("")
+}
+
+// Finds a name that reads as the one that's typed. The closest spelling comes first, since an older
+// study or an edited key may have two that do.
+pub fn find(names: [Text], typed: Str) -> Size? {
+  claim match result {
+    some(at) => at < names.size and reading(names[at]) == reading(typed)
+    none => every name in names { reading(name) != reading(typed) }
+  }
+
+  (close, wanted) = (caseless(typed), reading(typed))
+  names.find_where(name => name == typed)
+    else names.find_where(name => caseless(name) == close)
+    else names.find_where(name => reading(name) == wanted)
+}
 
 // Whether part of the text reads as the name, with no letter or digit straight before or after it.
 // This goes by graphemes, so that an accent or a vowel sign counts as part of its letter.

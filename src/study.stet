@@ -135,12 +135,9 @@ fn Study.key_for(self, name: Str) -> Text {
   key = unicode.name_key(name)
   if @tasters.has(key) { return key }
 
-  wanted = reading(name)
-  for known, taster in @tasters {
-    if reading(taster.name) == wanted { return known }
-  }
-
-  key
+  known = @tasters.entry_list()
+  at = spelling.find(known.map(entry => copy entry.value.name), name) else return key
+  known[at].key
 }
 
 // Starts a session for a new taster, or for one whose last session was abandoned. Its number is the

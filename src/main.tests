@@ -1811,6 +1811,67 @@ test "products are renamed in the middle of a tasting, for earlier sessions too"
   })
 }
 
+const fig_study = `{"plan":{"id":"ID","products":2,"top_score":9,"idle_limit":600000,`
+  + `"codes":[[551,345],[415,600]]},"tasters":{},"sessions_started":0}`
+
+fn with_fig_study(saved: Str, scene: fn()) {
+  with_machine(() => {
+    write_file("m/study.json", saved.replace("ID", milk_id))
+    write_file(
+      "m/study-key.json",
+      `{"study_id": "ID", "products": ["İncir", "Soy"]}`.replace("ID", milk_id),
+    )
+    scene()
+  })
+}
+
+// What a booth shows after its welcome, if both of the scores make sense.
+fn two_samples(first: Int, second: Int) -> Text {
+  "{codes_label}{first} {second}\nType q to leave.\n\n"
+    + "Sample 1 of 2: taste {first}, and score it from 1 to 9: "
+    + "Sample 2 of 2: taste {second}, and score it from 1 to 9: {thanks}"
+}
+
+test "a tasting with stray answers, a number for an ID and Turkish names runs to its results"
+    with scenarios {
+  with_fig_study(fig_study, () => {
+    expect run_command("ballot m Aroma 'incir tadı'").exit_code == 2
+    expect run_command("booth m", input: "7\n4\n5\n").exit_code == 1
+    expect run_command("booth m", input: "q\nno\n3\nY\nİpek\n5\n6\n") == CommandResult {
+      stdout: "{id_prompt}{id_query("q")}{id_prompt}{id_query("3")}{id_query("Y")}"
+        + "Welcome.\n{two_samples(551, 345)}",
+    }
+
+    expect run_command("booth m", input: "12\n\n 7 \nYES\n8\n2\n") == CommandResult {
+      stdout: "{id_prompt}{id_query("12")}{id_prompt}{id_query("7")}"
+        + "Welcome.\n{two_samples(415, 600)}",
+    }
+
+    expect run_command("booth m ipek", input: "1\n2\n") == CommandResult {
+      exit_code: 1,
+      stderr: "You've already finished this tasting. Thank you.\n",
+    }
+
+    expect run_command("rename m incir Fig") == renamed("İncir", "Fig")
+    expect run_command("scores m").stdout
+      == scores_header
+        + "İpek,1,1,1,551,Fig,,5\nİpek,1,1,2,345,Soy,Fig,6\n"
+        + "7,1,2,1,415,Soy,,8\n7,1,2,2,600,Fig,Soy,2\n"
+  })
+}
+
+test "IŞIK is welcomed back to an older study in which Işık has finished" with scenarios {
+  tasters = `"tasters":{`
+    + `"işık":{"name":"Işık","order":0,"attempts":1,"session":0,"state":{"completed":[7,4]}},`
+    + `"işik":{"name":"IŞIK","order":1,"attempts":1,"session":1,"state":"abandoned"}},`
+    + `"sessions_started":2`
+  with_fig_study(fig_study.replace(`"tasters":{},"sessions_started":0`, tasters), () => {
+    expect run_command("booth m IŞIK", input: "3\n9\n") == CommandResult {
+      stdout: "Welcome back. Please start again from the first sample.\n{two_samples(415, 600)}",
+    }
+  })
+}
+
 test "the help lists rename" with scenarios {
   with_machine(() => {
     expect run_command("--help").stdout.contains("rename FOLDER OLD NEW")

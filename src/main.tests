@@ -111,6 +111,24 @@ test "study.json may be a link within its folder, which may be reached by a link
   })
 }
 
+test "anything in a study's folder may be a link to somewhere else in there" with scenarios {
+  with_study("Oat Soy", () => {
+    bob = sit_down("Bob")
+    names = ["study-key.json", "study-sessions", "study.json", "study.lock"]
+    name = each(names)
+    by_hand(() => {
+      expect io.list_names("s").join(" ") == names.join(" ")
+      io.rename("s/{name}", "s/kept")
+      file_details.make_symlink("kept", "s/{name}")
+    })
+
+    expect taste("Ann", "1 2") == codes_of(2)
+    bob.type_text("3\n4\n")
+    expect bob.wait_for_exit(5s) == 0
+    expect scores_of("Ann") == "1 2" and scores_of("Bob") == "3 4"
+  })
+}
+
 test "the results can be read from a read-only folder" with scenarios {
   with_study("Oat Soy", () => {
     _ = taste("Ann", "1 2")

@@ -46,7 +46,7 @@ fn open_study(path: Path) -> Place {
 pub fn create(path: Path, study: Study, names: [Text]) {
   io.make_folders(path)
   place = Place { path, folder: io.Folder.open_to_edit(path) }
-  _lock = lock_to_write(place.folder)
+  _lock = lock_to_write(place)
   if has_study(place.folder) { fail Problem.has_study }
   save_key(path, Key { study_id: study.plan.id, products: names })
   save(place, study)
@@ -54,7 +54,7 @@ pub fn create(path: Path, study: Study, names: [Text]) {
 
 pub fn read_study(path: Path) -> Study {
   place = open_study(path)
-  _lock = lock_to_read(place.folder)
+  _lock = lock_to_read(place)
   load_as_of(place, Clock.now())
 }
 
@@ -71,7 +71,7 @@ pub fn set_ballot<E>(path: Path, make: fn(Study) -> Ballot fails E) -> Ballot {
 // the key is saved, which no booth reads.
 pub fn change_names<R: Owned, E>(path: Path, apply: fn(edit List<Text>, Plan) -> R fails E) -> R {
   place = open_study(path)
-  _lock = lock_to_write(place.folder)
+  _lock = lock_to_write(place)
   study = load_as_of(place, Clock.now())
   var names = read_names(path, study)
   outcome = apply(edit names, study.plan)
@@ -104,7 +104,7 @@ pub fn take_seat(path: Path, name: Str) -> Seat {
     ticket = study.arrive(name, now, skipped: Size(Random.below(1_000_000_000)))
 
     // This is locked before the session is saved, so that nobody finds it live and unlocked.
-    Seat { plan: study.plan, ticket, lock: lock_session(place.folder, ticket.session) }
+    Seat { plan: study.plan, ticket, lock: lock_session(place, ticket.session) }
   })
 }
 
@@ -128,11 +128,11 @@ pub fn record(path: Path, edit seat: Seat, scores: [Int]) {
   save_scores(place, seat, scores) catch Refusal.session_ended {
     // If the folder has come back as a copy, it may only be that nobody holds the session's file.
     session = seat.ticket.session
-    if is_running(place.folder, session) or not place.folder.exists(session_file(session)) {
+    if is_running(place, session) or not place.folder.exists(session_file(place, session)) {
       fail Refusal.session_ended
     }
 
-    seat.lock = lock_session(place.folder, session)
+    seat.lock = lock_session(place, session)
     save_scores(place, seat, scores)
   }
 
@@ -154,7 +154,7 @@ fn save_scores(place: Place, seat: Seat, scores: [Int]) {
 
 // Every change goes through here, one process at a time, so each sees all that came before it.
 fn change<R: Owned, E>(place: Place, apply: fn(edit Study, Moment) -> R fails E) -> R {
-  _lock = lock_to_write(place.folder)
+  _lock = lock_to_write(place)
   now = Clock.now()
   var study = load_as_of(place, now)
   outcome = apply(edit study, now)
@@ -191,24 +191,24 @@ fn save_key(folder: Path, key: Key) {
 // one machine. A file's holds on all of them, but only until somebody removes the file.
 type Turn { _file: io.File, _folder: io.Lock? }
 
-fn lock_to_write(folder: io.Folder) -> Turn {
+fn lock_to_write(place: Place) -> Turn {
   deadline = Clock.monotonic() + lock_wait
 
   // The file has the usual permissions, unlike io.lock's, so booths can run as different users.
-  file = folder.open_to_write("study.lock", durable: false)
+  file = place.folder.open_to_write(place.resolve("study.lock"), durable: false)
   file.lock(lock_wait)
-  whole = folder.lock(deadline - Clock.monotonic())
+  whole = place.folder.lock(deadline - Clock.monotonic())
 
   // The last holder may have died between its rename and its sync. Without this, an answer such as
   // "you've already finished" could be undone by a power cut.
-  folder.sync()
+  place.folder.sync()
   Turn { _file: file, _folder: whole }
 }
 
 // This works in a read-only folder too. A reader can't undo a save, so the file's lock is enough.
-fn lock_to_read(folder: io.Folder) -> Turn {
-  file = folder.open("study.lock") catch io.Error { reason: :missing, .. } {
-    return lock_to_write(folder)
+fn lock_to_read(place: Place) -> Turn {
+  file = place.folder.open(place.resolve("study.lock")) catch io.Error { reason: :missing, .. } {
+    return lock_to_write(place)
   }
 
   file.lock(lock_wait, shared: true)
@@ -222,10 +222,10 @@ fn is_in_place(place: Place) -> Bool {
 
 fn has_study(folder: io.Folder) -> Bool { folder.exists("study.json") }
 
-// An open folder follows no link, and study.json may be one to another file in there.
-fn study_file(place: Place) -> Text {
-  if place.folder.stat("study.json")?.kind != :link { return "study.json" }
-  file_details.resolve_inside_text(place.path, "study.json", :follow)
+// An open folder follows no link, and any name in it may be one to somewhere else in there.
+fn Place.resolve(self, name: Str) -> Text {
+  if @folder.stat(name)?.kind != :link { return name }
+  file_details.resolve_inside_text(@path, name, :follow)
 }
 
 // Loads the study, and abandons the sessions of those who've left since it was saved.
@@ -249,7 +249,7 @@ fn load_as_of(place: Place, now: Moment) -> Study {
     any Study.release_absent(released, _, _) returned _ { released == result }
   }
 
-  saved = place.folder.read(study_file(place))
+  saved = place.folder.read(place.resolve("study.json"))
   var study = json.decode_saved<Study>(saved) catch _ { fail Problem.damaged_study }
   var running = Set<Size>()
   live = study.live_sessions()
@@ -258,33 +258,38 @@ fn load_as_of(place: Place, now: Moment) -> Study {
       running.has(done) or is_running(session: done) returned false
     }
 
-    if is_running(place.folder, session) { running.add(session) }
+    if is_running(place, session) { running.add(session) }
   }
 
   study.release_absent(running, now)
   study
 }
 
-fn session_file(session: Size) -> Text { "study-sessions/{session}.lock" }
+fn sessions_folder(place: Place) -> Text { place.resolve("study-sessions") }
+fn session_file(place: Place, session: Size) -> Text { "{sessions_folder(place)}/{session}.lock" }
 
-fn lock_session(folder: io.Folder, session: Size) -> io.File {
-  folder.make_folders("study-sessions", durable: false)
-  file = folder.open_to_write(session_file(session), durable: false)
+fn lock_session(place: Place, session: Size) -> io.File {
+  place.folder.make_folders(sessions_folder(place), durable: false)
+  file = place.folder.open_to_write(session_file(place, session), durable: false)
   file.lock(lock_wait)
   file
 }
 
 // The probe takes a shared lock, so that two readers can't mistake each other for a booth.
-fn is_running(folder: io.Folder, session: Size) -> Bool {
+fn is_running(place: Place, session: Size) -> Bool {
   // A lock that's held means a running booth, and no other failure does.
   claim if succeeds {
     result == (io.File.lock failed io.Error { reason: :busy, .. })
   }
 
-  file = folder.open(session_file(session)) catch io.Error { reason: :missing, .. } { return false }
+  file = place.folder.open(session_file(place, session)) catch io.Error { reason: :missing, .. } {
+    return false
+  }
 
   file.lock(0s, shared: true) catch io.Error { reason: :busy, .. } { return true }
   false
 }
 
-fn save(place: Place, study: Study) { place.folder.save(study_file(place), json.encode(study)) }
+fn save(place: Place, study: Study) {
+  place.folder.save(place.resolve("study.json"), json.encode(study))
+}

@@ -2017,7 +2017,7 @@ fn stalling<A: Owned, B: Owned>(
   work: concurrent fn() -> A,
   meanwhile: concurrent fn() -> B,
 ) -> (A, B) {
-  beyond_last = 80
+  beyond_last = 95
   operation = each(1..=beyond_last)
   (stalled, outcome) = sim.pause_at_file_operation(operation, 5m, work, _ => meanwhile())
   if operation == beyond_last { expect outcome is none }

@@ -1031,12 +1031,16 @@ test "at whatever point of a save an outage begins, every sitting survives it" w
   })
 }
 
+fn copy_sessions(from: Path) {
+  io.make_folders("s/study-sessions")
+  for name in io.list_names("{from}/study-sessions") { io.save("s/study-sessions/{name}", "") }
+}
+
 // The same happens to a folder that's moved to another disk and back.
 fn replace_folder_by_copy() {
   move_folder("s", "old")
   by_hand(() => {
-    io.make_folders("s/study-sessions")
-    for name in io.list_names("old/study-sessions") { io.save("s/study-sessions/{name}", "") }
+    copy_sessions("old")
     for name in ["study.json", "study-key.json"] { io.copy_file("old/{name}", "s/{name}") }
   })
 }
@@ -1056,6 +1060,35 @@ test "at whatever point of a save a copy replaces the folder, the scores end up 
     )
 
     expect code == 0 and scores_of("Ann") == "7 4"
+  })
+}
+
+test "a sitting survives a slow copy of its folder, whichever files come back before study.json"
+    with scenarios {
+  with_study("Oat Soy", () => {
+    ann = sit_down("Ann")
+    move_folder("s", "away")
+    ann.type_text("7\n")
+    wait(1s)
+    by_hand(() => {
+      io.make_folders("s")
+      if each(false, true) { io.copy_file("away/study.lock", "s/study.lock") }
+      if each(false, true) {
+        io.make_folders("s/study-sessions")
+        if each(false, true) { copy_sessions("away") }
+      }
+
+      io.copy_file("away/study.json", "s/study.json")
+    })
+
+    expect ann.wait_for_exit(1s) is none
+    by_hand(() => {
+      copy_sessions("away")
+      for name in ["study.lock", "study-key.json"] { io.copy_file("away/{name}", "s/{name}") }
+    })
+
+    ann.type_text("4\n")
+    expect ann.wait_for_exit(5s) == 0 and scores_of("Ann") == "7 4"
   })
 }
 

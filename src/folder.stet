@@ -126,13 +126,10 @@ pub fn record(path: Path, edit seat: Seat, scores: [Int]) {
 
   place = open_study(path)
   save_scores(place, seat, scores) catch Refusal.session_ended {
-    // If the folder has come back as a copy, it may only be that nobody holds the session's file.
-    session = seat.ticket.session
-    if is_running(place, session) or not place.folder.exists(session_file(place, session)) {
-      fail Refusal.session_ended
-    }
-
-    seat.lock = lock_session(place, session)
+    // If the folder has come back as a copy, it may only be that nobody holds the session's file,
+    // or that it has yet to be copied.
+    if is_running(place, seat.ticket.session) { fail Refusal.session_ended }
+    seat.lock = lock_session(place, seat.ticket.session)
     save_scores(place, seat, scores)
   }
 

@@ -1,12 +1,11 @@
 # Notes
 
 ## Open questions about the spec
-- Should `rename` take a new name that a question on the ballot contains, such as Oatt to Oat when the
-  booths ask about `Oat flavor`? The ticket doesn't list that refusal, but the booths would then show a
-  product's name (rule 5). So it's refused, even when everyone has finished, since a study is never
-  closed to new tasters.
-- Should it take a new name that has one of the study's codes as a number, such as `Batch 551`? That
-  code would no longer be blind, and codes can't change (rule 11). So that's refused too.
+- Should the time in an outage count against the taster (rule 14)? It does, as for a failing disk: the
+  idle limit runs from their last saved answer, so a short outage ends a session if the limit passes
+  during it. Otherwise, the other booths would have to hold the order of someone who may have left.
+- Should a sitting also survive if the folder comes back as a copy, and another booth saves first? It
+  doesn't, since its lost lock looks like a crash, and a crashed booth has to free its order (rule 3).
 
 ## Rules that must always hold
 1. Over a full set of orders, every product is served equally often in each position, and equally
@@ -83,8 +82,8 @@
   prints has U+FFFD for any control character, as the sheet does.
 - `rename` exits 2 if OLD isn't a product, or else if NEW looks blank, reads the same as another
   product, is named by a question or has a code as a number. Those last two don't apply to another
-  spelling of the same name, which gives nothing more away. A missing or damaged study or key is
-  reported before any of these.
+  spelling of the same name, which gives nothing more away. They do apply after the tasting. A missing
+  or damaged study or key is reported before any of these.
 - If a product is renamed as a ballot is being set, the later of the two is checked against the earlier.
 - A mean is given to the nearest hundredth, and a half goes up.
 - The report counts each taster once, by their latest session. In the CSV, `attempt` is above 1 for

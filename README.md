@@ -122,6 +122,8 @@ Sessions
   that's saved, the session can't be revived, and its scores are refused.
 - A booth only says that the scores are saved after it has saved a full set for that taster. With a
   ballot, it only saves scores straight after a `y`.
+- A booth only saves scores while the study gives its taster the codes that the booth was given, even
+  if a backup has been put back.
 - No command changes a completed session.
 
 Ballots and renaming
@@ -150,8 +152,8 @@ Results
   blank, and finding a name in a question or a number in a name. It misses some: `O'Brien` and `O’Brien`
   count as two tasters, and REVIEWS.md has more.
 - **Each proof follows one command,** from what it loads to what it saves. It's only tested that
-  commands take turns, so that simultaneous arrivals see each other and no save undoes another. So is
-  finding a running booth by its lock.
+  commands take turns, so that simultaneous arrivals see each other and no save undoes another, even if
+  `study.lock` is removed. So is finding a running booth by its lock.
 - **They don't promise that a command succeeds.** A booth that can't save may lose a taster's sitting,
   though it won't say that it was saved.
 - **They stop at the numbers.** Printing them beside the right names is only tested, and so are the
@@ -174,6 +176,9 @@ functions that save the study, save the key, and make the folder and its locks.
 - That a taster who arrives as a ballot is being set either gets it, or causes it to be refused.
 - That a rename that's cut short leaves the old name or the new one, that it takes turns with other
   renames and with a ballot, and that the key stays private.
+- That a sitting survives an outage at any point of a save, and leaves an empty folder empty.
+- That a session that a restored backup doesn't have is ended. That goes by a random number, and about
+  once in a billion times it could go on in place of its taster's new one, if both have the same codes.
 - The booth's idle timer and which answers restart it, its retries, and the wait for the study's lock.
 - That on a terminal, nothing typed before a prompt is taken as its answer.
 - That a stray score or letter starts no session without a `yes`. The ID prompt is compared with a model.

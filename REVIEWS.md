@@ -1,5 +1,8 @@
 # Reviews
 
+Each review is as it was written. Bugs 1, 3, 4, 5 and 7 have since been fixed, and a stray score is now
+queried. Bugs 2 and 6 are open.
+
 ## 2027-01-07, of c40e78c
 
 ### Bugs, worst first

@@ -1,12 +1,5 @@
 # Notes
 
-## Open questions about the spec
-- Should the time in an outage count against the taster (rule 14)? It does, as for a failing disk: the
-  idle limit runs from their last saved answer, so a short outage ends a session if the limit passes
-  during it. Otherwise, the other booths would have to hold the order of someone who may have left.
-- Should a sitting also survive if the folder comes back as a copy, and another booth saves first? It
-  doesn't, since its lost lock looks like a crash, and a crashed booth has to free its order (rule 3).
-
 ## Rules that must always hold
 1. Over a full set of orders, every product is served equally often in each position, and equally
    often straight after each other product.
@@ -29,7 +22,9 @@
     at the same moment don't undo each other.
 13. Scores and the letters `q`, `b` and `y`, typed alone at the ID prompt, never start a session without
     a `yes`.
-14. A taster's sitting survives an outage that ends within the idle limit.
+14. A taster's sitting survives an outage that ends within the idle limit. The time in an outage counts
+    against that limit, which runs from their last saved answer. A folder that comes back as a copy may
+    end sittings, since a booth that has lost its lock looks like one that has crashed.
 
 ## Other rules
 - Among equally covered orders, a new taster gets the one with the lowest number.
@@ -92,8 +87,6 @@
   `-10% sugar`, gets a `'` in front.
 - If a score can't be saved, the booth says so and tries ten times a second until the idle limit. That
   goes for a failing disk, a folder that's missing or empty, and a `study.json` that's missing or damaged.
-  The time counts against the taster: with a limit of 10 minutes, a score that's typed after 9 and can't
-  be saved for 2 more ends the session.
 - A different study in the folder ends the session at once. A booth that's starting, and the leader's
   commands, don't wait for a study that's missing or damaged.
 - Any other command, or a booth that's starting, gives up after waiting 30 seconds in all for the study's

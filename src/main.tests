@@ -107,7 +107,7 @@ test "study.json may be a link within its folder, which may be reached by a link
     })
 
     _ = taste("Ann", "1 2")
-    expect scores_of("Ann") == "1 2" and contents_of("real/round1.json").contains("Ann")
+    expect saved_scores() == ["Ann: 1 2"] and contents_of("real/round1.json").contains("Ann")
   })
 }
 
@@ -125,7 +125,7 @@ test "anything in a study's folder may be a link to somewhere else in there" wit
     expect taste("Ann", "1 2") == codes_of(2)
     bob.type_text("3\n4\n")
     expect bob.wait_for_exit(5s) == 0
-    expect scores_of("Ann") == "1 2" and scores_of("Bob") == "3 4"
+    expect saved_scores() == ["Bob: 3 4", "Ann: 1 2"]
   })
 }
 
@@ -137,7 +137,7 @@ test "the results can be read from a read-only folder" with scenarios {
       file_details.chmod("s", 0o555)
     })
 
-    expect scores_of("Ann") == "1 2"
+    expect saved_scores() == ["Ann: 1 2"]
   })
 }
 
@@ -217,7 +217,7 @@ test "two tasters whom an earlier version told apart by a space both keep their 
     write_file("s/study-key.json", first_key)
     expect run_command("booth s 'Al B'").stderr.contains("already finished")
     expect taste("'Al  B'", "4 5") == ["243", "280"]
-    expect saved_scores() == ["Al B:7", "Al B:2", "Al  B:4", "Al  B:5"]
+    expect saved_scores() == ["Al B: 7 2", "Al  B: 4 5"]
   })
 }
 
@@ -428,7 +428,7 @@ test "answers that aren't scores don't restart the idle limit, which is 10 minut
     }
 
     expect ann.exit_code() is none
-    expect run_command("report s").stdout.starts_with("Tasters: 0 completed, 1 live,")
+    expect head_count() == "0 completed, 1 live, 0 abandoned"
     expect ann.wait_for_exit(5s) == 1 and ann.stderr().contains("No score came in time")
   })
 }
@@ -522,7 +522,7 @@ test "after a backup is put back, a taster's first booth ends and her second car
     first.type_text("1\n")
     expect first.wait_for_exit(5s) == 1 and first.stderr() == session_ended
     second.type_text("2\n8\n")
-    expect second.wait_for_exit(5s) == 0 and saved_scores() == ["Ann:2", "Ann:8"]
+    expect second.wait_for_exit(5s) == 0 and saved_scores() == ["Ann: 2 8"]
   })
 }
 
@@ -545,7 +545,7 @@ test "a session that a backup doesn't have is never taken for one that's started
     expect first.wait_for_exit(5s) == 1 and first.stderr() == session_ended
 
     if typed < 2 { second.type_text("2\n8\n".last_bytes(4 - 2 * typed)) }
-    expect second.wait_for_exit(5s) == 0 and saved_scores() == ["Ann:2", "Ann:8"]
+    expect second.wait_for_exit(5s) == 0 and saved_scores() == ["Ann: 2 8"]
     scores = run_command("scores s").stdout
     expect scores.lines()[1..].filter_map(row => row.split(',').get(4)).join(" ")
       == codes_shown(second.stdout()).join(" ")
@@ -555,10 +555,16 @@ test "a session that a backup doesn't have is never taken for one that's started
 const scores_header = "taster,attempt,order,position,code,product,previous,score\n"
 const ballot_scores_header = "taster,attempt,order,position,code,product,previous,question,score\n"
 
-// Each row of the CSV, as its taster and its one-digit score.
+// All the scores in the CSV, with a line such as "Ann: 7 4" for each taster.
 fn saved_scores() -> List<Text> {
-  rows = run_command("scores s").stdout
-  rows.lines()[1..].map(row => "{row.cut(',').0}:{row.last_bytes(1)}")
+  scores = run_command("scores s")
+  expect scores.exit_code == 0
+  var lines = List<Text>()
+  for rows in scores.stdout.lines()[1..].chunks_by(row => copy row.cut(',').0) {
+    lines.push("{rows[0].cut(',').0}: {rows.filter_map(row => row.cut_last(',').1).join(" ")}")
+  }
+
+  lines
 }
 
 test "the scores have completed sessions only, with nothing from an earlier attempt"
@@ -594,7 +600,7 @@ test "a taster who comes back with an ID that looks the same is the same taster"
     _ = taste("Bob", "5 5")
     expect taste("'{again}'", "1 2") == codes_of(1)
     expect run_command("booth s 'Ann Lee'").stderr.contains("already finished")
-    expect saved_scores() == ["Ann Lee:1", "Ann Lee:2", "Bob:5", "Bob:5"]
+    expect saved_scores() == ["Ann Lee: 1 2", "Bob: 5 5"]
   })
 }
 
@@ -651,7 +657,7 @@ test "two tasters whom an earlier version told apart by an i both keep their ses
     write_file("s/study-key.json", first_key)
     expect run_command("booth s {finished}{unseen}").stderr.contains("already finished")
     expect taste("{unfinished}{unseen}", "4 5") == ["243", "280"]
-    expect scores_of(finished) == "7 2" and scores_of(unfinished) == "4 5"
+    expect saved_scores() == ["{finished}: 7 2", "{unfinished}: 4 5"]
   })
 }
 
@@ -675,7 +681,7 @@ test "q or a number is an ID after a yes, or on the command line, and is queried
   (arguments, typed) = each(("", "{id}\nyes\n"), (copy id, ""))
   with_study("Oat Soy", () => {
     expect run_command("booth s {arguments}", input: "{typed}1\n2\n").exit_code == 0
-    expect saved_scores() == ["{id}:1", "{id}:2"]
+    expect saved_scores() == ["{id}: 1 2"]
 
     again = run_command("booth s", input: "{id}\nyes\n")
     expect again.stdout == id_prompt + id_query(id) and again.stderr.contains("already finished")
@@ -765,7 +771,7 @@ test "an ID with nothing to see is blank" with scenarios {
   with_study("Oat Soy", () => {
     expect run_command("booth s \u{200b}", input: "1\n2\n").exit_code == 2
     expect run_command("booth s", input: "\u{3164} \u{ad}\nAnn\n1\n2\n").exit_code == 0
-    expect saved_scores() == ["Ann:1", "Ann:2"]
+    expect saved_scores() == ["Ann: 1 2"]
   })
 }
 
@@ -887,7 +893,7 @@ test "a score that's typed again during a slow save isn't given to the next samp
     wait_for_sample(ann, 2)
     ann.type_text("3\r")
     expect ann.wait_for_exit(5s) == 0
-    expect saved_scores() == ["Ann:7", "Ann:3"]
+    expect saved_scores() == ["Ann: 7 3"]
   })
 }
 
@@ -925,7 +931,7 @@ test "on a terminal, each sample gets the score that was typed while it was aske
 
     set_disk_fault(:ok)
     expect ann.wait_for_exit(5s) == 0
-    expect saved_scores() == turns.map(turn => "Ann:{turn.score}")
+    expect saved_scores() == ["Ann: {spaced(turns.map(turn => Int(turn.score)))}"]
   })
 }
 
@@ -935,7 +941,7 @@ test "a booth gives up on a full disk at the idle limit" with scenarios {
     set_disk_fault(:full)
     ann.type_text("7\n")
     expect ann.wait_for_exit(65s) == 1
-    expect run_command("report s").stdout.starts_with("Tasters: 0 completed, 0 live, 1 abandoned\n")
+    expect head_count() == "0 completed, 0 live, 1 abandoned"
   })
 }
 
@@ -971,7 +977,7 @@ test "a booth waits for a folder that's moved away for a moment" with scenarios 
       == "Still trying to save. Please call the panel leader: there's no study in that folder.\n"
 
     move_folder("away", "s")
-    expect ann.wait_for_exit(5s) == 0 and saved_scores() == ["Ann:7", "Ann:4"]
+    expect ann.wait_for_exit(5s) == 0 and saved_scores() == ["Ann: 7 4"]
   })
 }
 
@@ -1027,7 +1033,7 @@ test "at whatever point of a save an outage begins, every sitting survives it" w
     wait(2s)
     outage.end(saved)
     expect ann.wait_for_exit(5s) == 0 and bob.wait_for_exit(5s) == 0
-    expect saved_scores() == ["Ann:7", "Ann:4", "Bob:1", "Bob:2"]
+    expect saved_scores() == ["Ann: 7 4", "Bob: 1 2"]
   })
 }
 
@@ -1059,7 +1065,7 @@ test "at whatever point of a save a copy replaces the folder, the scores end up 
       () => replace_folder_by_copy(),
     )
 
-    expect code == 0 and scores_of("Ann") == "7 4"
+    expect code == 0 and saved_scores() == ["Ann: 7 4"]
   })
 }
 
@@ -1088,7 +1094,7 @@ test "a sitting survives a slow copy of its folder, whichever files come back be
     })
 
     ann.type_text("4\n")
-    expect ann.wait_for_exit(5s) == 0 and scores_of("Ann") == "7 4"
+    expect ann.wait_for_exit(5s) == 0 and saved_scores() == ["Ann: 7 4"]
   })
 }
 
@@ -1101,7 +1107,7 @@ test "once a booth has saved in a folder that came back as a copy, the others fi
     wait_for_sample(ann, 2)
     expect taste("Bob", "1 2") == codes_of(2)
     ann.type_text("4\n")
-    expect ann.wait_for_exit(5s) == 0 and scores_of("Ann") == "7 4"
+    expect ann.wait_for_exit(5s) == 0 and saved_scores() == ["Ann: 7 4", "Bob: 1 2"]
   })
 }
 
@@ -1114,7 +1120,7 @@ test "a booth that's starting as an outage begins leaves nothing behind, and har
     outage.end(saved)
     bob.type_text("1\n2\n")
     expect ann.exit_code == 1 and bob.wait_for_exit(5s) == 0
-    expect saved_scores() == ["Bob:1", "Bob:2"]
+    expect saved_scores() == ["Bob: 1 2"]
   })
 }
 
@@ -1228,7 +1234,7 @@ test "removing the lock of a booth that's stalled in its last save erases nobody
     remove_file("s/study.lock")
     _ = taste("Bob", "1 2")
     expect ann.wait_for_exit(1m) == 0
-    expect saved_scores() == ["Ann:7", "Ann:4", "Bob:1", "Bob:2"]
+    expect saved_scores() == ["Ann: 7 4", "Bob: 1 2"]
   })
 }
 
@@ -1241,7 +1247,7 @@ test "tasters who finish at the same moment all have their scores kept" with sce
     }))
 
     expect codes == [0, 0, 0]
-    expect saved_scores() == ["T0:1", "T0:5", "T1:2", "T1:6", "T2:3", "T2:7"]
+    expect saved_scores() == ["T0: 1 5", "T1: 2 6", "T2: 3 7"]
   })
 }
 
@@ -1344,19 +1350,13 @@ fn with_ballot_study(scene: fn()) {
   })
 }
 
+// What `saved_scores` gives for Ann in that study.
+const anns_scores = "Ann: 20 5 11 1"
+
 const aroma_prompt = "Aroma, from 1 to 20: "
 const body_prompt = "Body, from 1 to 5: "
 
 fn keep_prompt(scores: Str) -> Text { "You gave {scores}. Type y to keep, or b to go back: " }
-
-fn scores_of(taster: Str) -> Text {
-  scores = run_command("scores s")
-  expect scores.exit_code == 0
-  scores.stdout.lines()
-    .filter(row => row.starts_with("{taster},"))
-    .filter_map(row => row.cut_last(',').1)
-    .join(" ")
-}
 
 fn head_count() -> Text {
   run_command("report s").stdout.cut('\n').0.trim_prefix("Tasters: ")
@@ -1378,7 +1378,7 @@ test "a booth asks each question, and goes back as far as the sample's first" wi
         + thanks,
     }
 
-    expect scores_of("Bob") == "12 4 2 3"
+    expect saved_scores() == [anns_scores, "Bob: 12 4 2 3"]
   })
 }
 
@@ -1390,8 +1390,9 @@ test "leaving at any prompt before the last y abandons the session" with scenari
     wait(1s)
     expect head_count() == "1 completed, 1 live, 0 abandoned"
     leave(bob, way)
-    expect head_count() == "1 completed, 0 live, 1 abandoned" and scores_of("Bob") == ""
-    expect taste("Bob", "9 5 y 8 5 y") == ["243", "280"] and scores_of("Bob") == "9 5 8 5"
+    expect head_count() == "1 completed, 0 live, 1 abandoned" and saved_scores() == [anns_scores]
+    expect taste("Bob", "9 5 y 8 5 y") == ["243", "280"]
+      and saved_scores() == [anns_scores, "Bob: 9 5 8 5"]
   })
 }
 
@@ -1406,7 +1407,7 @@ test "each score and each y restarts the idle limit, for the other booths too" w
     }
 
     bob.type_text("y\n")
-    expect bob.wait_for_exit(5s) == 0 and scores_of("Bob") == "2 3 4 1"
+    expect bob.wait_for_exit(5s) == 0 and saved_scores() == [anns_scores, "Bob: 2 3 4 1"]
   })
 }
 
@@ -1444,7 +1445,7 @@ test "on a terminal, what's typed ahead neither answers a question nor keeps a s
       }
     }
 
-    expect bob.wait_for_exit(5s) == 0 and scores_of("Bob") == "3 5 3 5"
+    expect bob.wait_for_exit(5s) == 0 and saved_scores() == [anns_scores, "Bob: 3 5 3 5"]
   })
 }
 
@@ -1461,7 +1462,7 @@ test "a ballot is set, printed and replaced, and the sheet stays the same" with 
       expect run_command("sheet s") == sheet
     }
 
-    expect taste("Ann", "20 y 1 y") == codes_of(1) and scores_of("Ann") == "20 1"
+    expect taste("Ann", "20 y 1 y") == codes_of(1) and saved_scores() == ["Ann: 20 1"]
   })
 }
 
@@ -1573,8 +1574,8 @@ test "whatever fails, a ballot's scores count in full or not at all" with scenar
     expect run_command("ballot s Aroma Body").exit_code == 0
     ann = simulate(() => run_command("booth s Ann", input: "1\n2\ny\n3\n9\nb\n4\ny\n"))
     scenarios.power_loss()
-    saved = scores_of("Ann")
-    expect saved == "1 2 3 4" or (saved == "" and not ann.stdout.contains(thanks))
+    saved = saved_scores()
+    expect saved == ["Ann: 1 2 3 4"] or (saved.is_empty() and not ann.stdout.contains(thanks))
   })
 }
 

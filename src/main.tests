@@ -21,6 +21,15 @@ fn with_study(products: Str, scene: fn()) {
   })
 }
 
+// Runs the scene with these as the study and its key in the folder s.
+fn with_files(study: Str, key: Str, scene: fn()) {
+  with_machine(() => {
+    write_file("s/study.json", study)
+    write_file("s/study-key.json", key)
+    scene()
+  })
+}
+
 fn failure(message: Str) -> CommandResult {
   CommandResult { exit_code: 1, stderr: "tasting: {message}\n" }
 }
@@ -188,9 +197,7 @@ const first_study = `{"plan":{"products":2,"top_score":9,"idle_limit":600000,`
 
 test "a study from the first version can be finished, but not with a newer study's key"
     with scenarios {
-  with_machine(() => {
-    write_file("s/study.json", first_study)
-    write_file("s/study-key.json", first_key)
+  with_files(first_study, first_key, () => {
     expect taste("Bob", "4 5") == ["243", "280"]
     expect run_command("scores s").stdout
       == scores_header
@@ -209,12 +216,10 @@ test "a study from the first version can be finished, but not with a newer study
 
 test "two tasters whom an earlier version told apart by a space both keep their sessions"
     with scenarios {
-  with_machine(() => {
-    saved = first_study
-      .replace(`"ann":{"name":"Ann"`, `"al b":{"name":"Al B"`)
-      .replace(`"bob":{"name":"Bob"`, `"al  b":{"name":"Al  B"`)
-    write_file("s/study.json", saved)
-    write_file("s/study-key.json", first_key)
+  saved = first_study
+    .replace(`"ann":{"name":"Ann"`, `"al b":{"name":"Al B"`)
+    .replace(`"bob":{"name":"Bob"`, `"al  b":{"name":"Al  B"`)
+  with_files(saved, first_key, () => {
     expect run_command("booth s 'Al B'").stderr.contains("already finished")
     expect taste("'Al  B'", "4 5") == ["243", "280"]
     expect saved_scores() == ["Al B: 7 2", "Al  B: 4 5"]
@@ -240,9 +245,7 @@ test "a study that breaks a rule is reported, and is neither served nor overwrit
   )
   damaged = first_study.replace(sound, broken)
   message = "study.json is damaged, or is from a newer version"
-  with_machine(() => {
-    write_file("s/study.json", damaged)
-    write_file("s/study-key.json", first_key)
+  with_files(damaged, first_key, () => {
     for command in ["sheet s", "report s", "scores s", "ballot s", "ballot s Aroma"] {
       expect run_command(command) == failure(message)
     }
@@ -294,9 +297,7 @@ test "a study whose scores don't fit its ballot is reported as damaged" with sce
     (`,{"name":"Body","top":5}`, ""),
     (`{"name":"Aroma","top":20},{"name":"Body","top":5}`, ""),
   )
-  with_machine(() => {
-    write_file("s/study.json", ballot_study.replace(sound, broken))
-    write_file("s/study-key.json", first_key)
+  with_files(ballot_study.replace(sound, broken), first_key, () => {
     expect run_command("scores s") == failure("study.json is damaged, or is from a newer version")
   })
 }
@@ -398,9 +399,8 @@ test "a capital Q leaves too" with scenarios {
 }
 
 test "a taster isn't abandoned because their booth couldn't be looked for" with scenarios {
-  with_machine(() => {
-    write_file("s/study.json", first_study)  // Bob is live in it.
-    write_file("s/study-key.json", first_key)
+  // Bob is live in this study.
+  with_files(first_study, first_key, () => {
     write_file("s/study-sessions", "not a folder")
     report = run_command("report s")
     expect report.exit_code == 1 and report.stdout == "" and report.stderr.contains("1.lock")
@@ -652,9 +652,7 @@ test "two tasters whom an earlier version told apart by an i both keep their ses
       `"bob":{"name":"Bob"`,
       "\"{unicode.name_key(unfinished)}\":\{\"name\":\"{unfinished}\"",
     )
-  with_machine(() => {
-    write_file("s/study.json", saved)
-    write_file("s/study-key.json", first_key)
+  with_files(saved, first_key, () => {
     expect run_command("booth s {finished}{unseen}").stderr.contains("already finished")
     expect taste("{unfinished}{unseen}", "4 5") == ["243", "280"]
     expect saved_scores() == ["{finished}: 7 2", "{unfinished}: 4 5"]
@@ -1342,13 +1340,7 @@ test "whatever fails, a taster who's told that they've finished has their scores
 }
 
 // Runs the scene with a study that asks about Aroma and Body, and that Ann has completed.
-fn with_ballot_study(scene: fn()) {
-  with_machine(() => {
-    write_file("s/study.json", ballot_study)
-    write_file("s/study-key.json", first_key)
-    scene()
-  })
-}
+fn with_ballot_study(scene: fn()) { with_files(ballot_study, first_key, scene) }
 
 // What `saved_scores` gives for Ann in that study.
 const anns_scores = "Ann: 20 5 11 1"
@@ -1661,13 +1653,33 @@ test "any typing gives the scores that were kept, and the balance of a study wit
   })
 }
 
-const milk_id = "c88f03df-a29f-4149-a5bf-cf6b3b3ec358"
+const study_id = "c88f03df-a29f-4149-a5bf-cf6b3b3ec358"
 
-const milk_study = `{"plan":{"id":"ID","products":3,"top_score":9,"idle_limit":600000,"codes":[`
-  + `[551,345,917],[415,600,576],[895,110,704],[442,493,928],[495,416,307],[172,595,215]]},`
-  + `"tasters":{},"sessions_started":0}`
+// A study of two or three products, as it has been saved since there were IDs. It has no ballot,
+// and each of its tasters has had one session.
+fn study_file(products: Int, tasters: [Str] = []) -> Text {
+  codes = match products {
+    2 => "[551,345],[415,600]"
+    3 => "[551,345,917],[415,600,576],[895,110,704],[442,493,928],[495,416,307],[172,595,215]"
+    else => panic("there are only codes for two or three products")
+  }
 
-const milk_key = `{"study_id": "ID", "products": ["Oat", "Soy", "Rice"]}`
+  plan = `{"id":"ID","products":PRODUCTS,"top_score":9,"idle_limit":600000,"codes":[CODES]}`
+    .replace("PRODUCTS", "{products}")
+    .replace("CODES", codes)
+    .replace("ID", study_id)
+  `{"plan":PLAN,"tasters":{TASTERS},"sessions_started":SESSIONS}`
+    .replace("PLAN", plan)
+    .replace("SESSIONS", "{tasters.size}")
+    .replace("TASTERS", tasters.join(","))
+}
+
+// The key for such a study.
+fn key_file(names: [Str]) -> Text {
+  `{"study_id": "ID", "products": ["NAMES"]}`
+    .replace("ID", study_id)
+    .replace("NAMES", names.join(`", "`))
+}
 
 // What a booth shows, given the prompts of each sample.
 fn ballot_screen(codes: [Int], prompts: [Text]) -> Text {
@@ -1684,12 +1696,10 @@ const thanks = "\nYour scores are saved. Thank you!\n"
 test "a study from before there were ballots takes one, and runs to its results" with scenarios {
   (aroma, coating) = ("Aroma, from 1 to 9: ", "Mouth coating, from 1 to 5: ")
   both = aroma + coating
-  with_machine(() => {
-    write_file("milk/study.json", milk_study.replace("ID", milk_id))
-    write_file("milk/study-key.json", milk_key.replace("ID", milk_id))
-    refused = run_command("ballot milk Aroma 'Coating, OAT-like:5'")
+  with_files(study_file(products: 3), key_file(["Oat", "Soy", "Rice"]), () => {
+    refused = run_command("ballot s Aroma 'Coating, OAT-like:5'")
     expect refused.exit_code == 2 and refused.stdout == "" and refused.stderr.contains("OAT-like")
-    expect run_command("ballot milk Aroma 'Mouth coating:5'")
+    expect run_command("ballot s Aroma 'Mouth coating:5'")
       == CommandResult { stdout: "Aroma: 1 to 9\nMouth coating: 1 to 5\n" }
 
     ann = ballot_screen(
@@ -1700,10 +1710,10 @@ test "a study from before there were ballots takes one, and runs to its results"
         "{both}{keep_prompt("8, 1")}Please type y or b.\n{keep_prompt("8, 1")}",
       ],
     )
-    expect run_command("booth milk Ann", input: "7\n3\ny\n4\n6\n5\ny\n8\n1\n8\nY\n")
+    expect run_command("booth s Ann", input: "7\n3\ny\n4\n6\n5\ny\n8\n1\n8\nY\n")
       == CommandResult { stdout: ann + thanks }
 
-    bob = run_command("booth milk Bob", input: "1\n1\ny\n1\n1\ny\n1\n1\nq\n")
+    bob = run_command("booth s Bob", input: "1\n1\ny\n1\n1\ny\n1\n1\nq\n")
     expect bob.exit_code == 1 and bob.stderr.contains("left")
     expect bob.stdout == ballot_screen([415, 600, 576], List.filled(3, both + keep_prompt("1, 1")))
 
@@ -1715,10 +1725,10 @@ test "a study from before there were ballots takes one, and runs to its results"
         "{both}{keep_prompt("6, 3")}{coating}{keep_prompt("6, 4")}",
       ],
     )
-    expect run_command("booth milk Cy", input: "2\n2\nb\nB\n5\n1\ny\nb\n9\n2\ny\n6\n3\nb\n4\ny\n")
+    expect run_command("booth s Cy", input: "2\n2\nb\nB\n5\n1\ny\nb\n9\n2\ny\n6\n3\nb\n4\ny\n")
       == CommandResult { stdout: cy + thanks }
 
-    expect run_command("ballot milk 'Mouth coating:5' Aroma") == failure("the tasting has begun")
+    expect run_command("ballot s 'Mouth coating:5' Aroma") == failure("the tasting has begun")
     report = """
       Tasters: 2 completed, 0 live, 1 abandoned
 
@@ -1767,7 +1777,7 @@ test "a study from before there were ballots takes one, and runs to its results"
       Bob         2  abandoned
 
       """
-    expect run_command("report milk") == CommandResult { stdout: report }
+    expect run_command("report s") == CommandResult { stdout: report }
 
     scores = """
       taster,attempt,order,position,code,product,previous,question,score
@@ -1785,7 +1795,7 @@ test "a study from before there were ballots takes one, and runs to its results"
       Cy,1,2,3,576,Oat,Rice,Mouth coating,4
 
       """
-    expect run_command("scores milk") == CommandResult { stdout: scores }
+    expect run_command("scores s") == CommandResult { stdout: scores }
   })
 }
 
@@ -1801,23 +1811,19 @@ const unknown_name = "no product has that name"
 const taken_name = "another product has that name"
 
 test "products are renamed in the middle of a tasting, for earlier sessions too" with scenarios {
-  tasters = `"tasters":{`
-    + `"ann":{"name":"Ann","order":0,"attempts":1,"session":0,"state":{"completed":[7,4,8]}},`
-    + `"bob":{"name":"Bob","order":1,"attempts":1,"session":1,"state":"abandoned"}},`
-    + `"sessions_started":2`
-  saved = milk_study.replace("ID", milk_id).replace(`"tasters":{},"sessions_started":0`, tasters)
-  with_machine(() => {
-    write_file("milk/study.json", saved)
-    write_file("milk/study-key.json", milk_key.replace("ID", milk_id).replace("Oat", "Oatt"))
-    expect run_command("rename milk Oatt Oat") == renamed("Oatt", "Oat")
-    expect run_command("rename milk ' SOY ' 'Soy, unsweetened'")
-      == renamed("Soy", "Soy, unsweetened")
-    expect run_command("rename milk Rice oAT") == bad_name("oAT", taken_name)
-    expect run_command("rename milk Oatt Barley") == bad_name("Oatt", unknown_name)
-    expect run_command("rename milk rice RICE") == renamed("Rice", "RICE")
-    expect contents_of("milk/study.json") == saved
+  saved = study_file(products: 3, tasters: [
+    `"ann":{"name":"Ann","order":0,"attempts":1,"session":0,"state":{"completed":[7,4,8]}}`,
+    `"bob":{"name":"Bob","order":1,"attempts":1,"session":1,"state":"abandoned"}`,
+  ])
+  with_files(saved, key_file(["Oatt", "Soy", "Rice"]), () => {
+    expect run_command("rename s Oatt Oat") == renamed("Oatt", "Oat")
+    expect run_command("rename s ' SOY ' 'Soy, unsweetened'") == renamed("Soy", "Soy, unsweetened")
+    expect run_command("rename s Rice oAT") == bad_name("oAT", taken_name)
+    expect run_command("rename s Oatt Barley") == bad_name("Oatt", unknown_name)
+    expect run_command("rename s rice RICE") == renamed("Rice", "RICE")
+    expect contents_of("s/study.json") == saved
 
-    expect run_command("booth milk Bob", input: "5\n9\n6\n") == CommandResult {
+    expect run_command("booth s Bob", input: "5\n9\n6\n") == CommandResult {
       stdout: "Welcome back. Please start again from the first sample.\n"
         + "{codes_label}415 600 576\nType q to leave.\n\n"
         + "Sample 1 of 3: taste 415, and score it from 1 to 9: "
@@ -1835,7 +1841,7 @@ test "products are renamed in the middle of a tasting, for earlier sessions too"
       Bob,2,2,3,576,Oat,RICE,6
 
       """
-    expect run_command("scores milk") == CommandResult { stdout: scores }
+    expect run_command("scores s") == CommandResult { stdout: scores }
 
     sheet = """
       Order  Position  Code  Product
@@ -1859,21 +1865,7 @@ test "products are renamed in the middle of a tasting, for earlier sessions too"
       6      3         215   RICE
 
       """
-    expect run_command("sheet milk") == CommandResult { stdout: sheet }
-  })
-}
-
-const fig_study = `{"plan":{"id":"ID","products":2,"top_score":9,"idle_limit":600000,`
-  + `"codes":[[551,345],[415,600]]},"tasters":{},"sessions_started":0}`
-
-fn with_fig_study(saved: Str, scene: fn()) {
-  with_machine(() => {
-    write_file("m/study.json", saved.replace("ID", milk_id))
-    write_file(
-      "m/study-key.json",
-      `{"study_id": "ID", "products": ["İncir", "Soy"]}`.replace("ID", milk_id),
-    )
-    scene()
+    expect run_command("sheet s") == CommandResult { stdout: sheet }
   })
 }
 
@@ -1886,26 +1878,26 @@ fn two_samples(first: Int, second: Int) -> Text {
 
 test "a tasting with stray answers, a number for an ID and Turkish names runs to its results"
     with scenarios {
-  with_fig_study(fig_study, () => {
-    expect run_command("ballot m Aroma 'incir tadı'").exit_code == 2
-    expect run_command("booth m", input: "7\n4\n5\n").exit_code == 1
-    expect run_command("booth m", input: "q\nno\n3\nY\nİpek\n5\n6\n") == CommandResult {
+  with_files(study_file(products: 2), key_file(["İncir", "Soy"]), () => {
+    expect run_command("ballot s Aroma 'incir tadı'").exit_code == 2
+    expect run_command("booth s", input: "7\n4\n5\n").exit_code == 1
+    expect run_command("booth s", input: "q\nno\n3\nY\nİpek\n5\n6\n") == CommandResult {
       stdout: "{id_prompt}{id_query("q")}{id_prompt}{id_query("3")}{id_query("Y")}"
         + "Welcome.\n{two_samples(551, 345)}",
     }
 
-    expect run_command("booth m", input: "12\n\n 7 \nYES\n8\n2\n") == CommandResult {
+    expect run_command("booth s", input: "12\n\n 7 \nYES\n8\n2\n") == CommandResult {
       stdout: "{id_prompt}{id_query("12")}{id_prompt}{id_query("7")}"
         + "Welcome.\n{two_samples(415, 600)}",
     }
 
-    expect run_command("booth m ipek", input: "1\n2\n") == CommandResult {
+    expect run_command("booth s ipek", input: "1\n2\n") == CommandResult {
       exit_code: 1,
       stderr: "You've already finished this tasting. Thank you.\n",
     }
 
-    expect run_command("rename m incir Fig") == renamed("İncir", "Fig")
-    expect run_command("scores m").stdout
+    expect run_command("rename s incir Fig") == renamed("İncir", "Fig")
+    expect run_command("scores s").stdout
       == scores_header
         + "İpek,1,1,1,551,Fig,,5\nİpek,1,1,2,345,Soy,Fig,6\n"
         + "7,1,2,1,415,Soy,,8\n7,1,2,2,600,Fig,Soy,2\n"
@@ -1913,12 +1905,12 @@ test "a tasting with stray answers, a number for an ID and Turkish names runs to
 }
 
 test "IŞIK is welcomed back to an older study in which Işık has finished" with scenarios {
-  tasters = `"tasters":{`
-    + `"işık":{"name":"Işık","order":0,"attempts":1,"session":0,"state":{"completed":[7,4]}},`
-    + `"işik":{"name":"IŞIK","order":1,"attempts":1,"session":1,"state":"abandoned"}},`
-    + `"sessions_started":2`
-  with_fig_study(fig_study.replace(`"tasters":{},"sessions_started":0`, tasters), () => {
-    expect run_command("booth m IŞIK", input: "3\n9\n") == CommandResult {
+  saved = study_file(products: 2, tasters: [
+    `"işık":{"name":"Işık","order":0,"attempts":1,"session":0,"state":{"completed":[7,4]}}`,
+    `"işik":{"name":"IŞIK","order":1,"attempts":1,"session":1,"state":"abandoned"}`,
+  ])
+  with_files(saved, key_file(["İncir", "Soy"]), () => {
+    expect run_command("booth s IŞIK", input: "3\n9\n") == CommandResult {
       stdout: "Welcome back. Please start again from the first sample.\n{two_samples(415, 600)}",
     }
   })

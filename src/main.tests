@@ -78,7 +78,7 @@ test "init refuses what can't be a study" with scenarios {
   arguments = each("", "Oat", "Oat OAT", "Oat ' '", "Oat Soy --scale 1", "Oat Soy --idle 0s")
   with_machine(() => {
     expect run_command("init s {arguments}").exit_code == 2
-    expect run_command("sheet s") == failure("there's no study in that folder")
+    expect run_command("sheet s") == failure(no_study)
   })
 }
 
@@ -100,9 +100,9 @@ test "damaged files are reported, and a lost lock file does no harm" with scenar
     remove_file("s/study.lock")
     expect products_of(1) == ["Oat", "Soy"]
     write_file("s/study-key.json", `{"products":["Oat"]}`)
-    expect run_command("sheet s") == failure("study-key.json is damaged, or is from another study")
+    expect run_command("sheet s") == failure(wrong_key)
     write_file("s/study.json", "\{}")
-    expect run_command("sheet s") == failure("study.json is damaged, or is from a newer version")
+    expect run_command("sheet s") == failure(damaged_study)
   })
 }
 
@@ -152,6 +152,8 @@ test "the results can be read from a read-only folder" with scenarios {
 
 fn contents_of(path: Str) -> Text { read_file(path) else panic("the test made that file") }
 
+const no_study = "there's no study in that folder"
+const damaged_study = "study.json is damaged, or is from a newer version"
 const wrong_key = "study-key.json is damaged, or is from another study"
 
 test "the leader's commands refuse any key but the study's own" with scenarios {
@@ -244,14 +246,13 @@ test "a study that breaks a rule is reported, and is neither served nor overwrit
     (`"bob":`, `"ann":`),
   )
   damaged = first_study.replace(sound, broken)
-  message = "study.json is damaged, or is from a newer version"
   with_files(damaged, first_key, () => {
     for command in ["sheet s", "report s", "scores s", "ballot s", "ballot s Aroma"] {
-      expect run_command(command) == failure(message)
+      expect run_command(command) == failure(damaged_study)
     }
 
     expect run_command("booth s Cy", input: "1\n2\n")
-      == CommandResult { exit_code: 1, stderr: "Please call the panel leader: {message}.\n" }
+      == CommandResult { exit_code: 1, stderr: "Please call the panel leader: {damaged_study}.\n" }
     expect read_file("s/study.json") == damaged
   })
 }
@@ -298,7 +299,7 @@ test "a study whose scores don't fit its ballot is reported as damaged" with sce
     (`{"name":"Aroma","top":20},{"name":"Body","top":5}`, ""),
   )
   with_files(ballot_study.replace(sound, broken), first_key, () => {
-    expect run_command("scores s") == failure("study.json is damaged, or is from a newer version")
+    expect run_command("scores s") == failure(damaged_study)
   })
 }
 
@@ -324,6 +325,14 @@ fn sit_down(taster: Str) -> HostProcess {
   booth
 }
 
+// Starts a booth, and leaves its taster at the second sample.
+fn score_first_sample(taster: Str, score: Int) -> HostProcess {
+  booth = sit_down(taster)
+  booth.type_text("{score}\n")
+  wait_for_sample(booth, 2)
+  booth
+}
+
 // Runs a whole session, and returns its codes.
 fn taste(taster: Str, scores: Str) -> List<Text> {
   session = run_command("booth s {taster}", input: "{scores.replace(" ", "\n")}\n")
@@ -339,9 +348,9 @@ test "a booth asks for an ID and for each score, until the answer makes sense" w
     retry = "Please type a whole number from 1 to 5.\n{first}"
     input = concat(["\n\u{1b}[A\nAnn\n0\n6\n\n2.5\n99999999999999999999\n", [255], "\n 5 \r\n1\n"])
     expect run_command("booth s", input: input) == CommandResult {
-      stdout: "Your taster ID: ".repeat(3)
-        + "Welcome.\n{codes_label}{codes.join(" ")}\nType q to leave.\n\n"
-        + "{first}{retry.repeat(6)}{second}\nYour scores are saved. Thank you!\n",
+      stdout: id_prompt.repeat(3)
+        + "{welcome}{codes_label}{codes.join(" ")}\nType q to leave.\n\n"
+        + "{first}{retry.repeat(6)}{second}{thanks}",
     }
 
     expect run_command("booth s ann") == CommandResult {
@@ -375,9 +384,7 @@ test "however a taster leaves, their order is refilled, and is theirs if they re
     with scenarios {
   way = each(Leaving.all)
   with_study("Oat Soy Rice Pea", () => {
-    ann = sit_down("Ann")
-    ann.type_text("1\n")
-    wait_for_sample(ann, 2)
+    ann = score_first_sample("Ann", 1)
     expect run_command("booth s Ann")
       == CommandResult { exit_code: 1, stderr: "That ID is in use at another booth.\n" }
     expect taste("Bob", "5 5 5 5") == codes_of(2)
@@ -386,7 +393,7 @@ test "however a taster leaves, their order is refilled, and is theirs if they re
     expect taste("Cy", "5 5 5 5") == codes_of(1)
     back = run_command("booth s Ann", input: "9\n9\n9\n9\n")
     expect back.exit_code == 0 and codes_shown(back.stdout) == codes_of(1)
-    expect back.stdout.starts_with("Welcome back. Please start again from the first sample.\n")
+    expect back.stdout.starts_with(welcome_back)
     expect taste("Di", "5 5 5 5") == codes_of(3)
   })
 }
@@ -435,9 +442,7 @@ test "answers that aren't scores don't restart the idle limit, which is 10 minut
 
 test "a session that's abandoned under its booth can't be finished there" with scenarios {
   with_study("Oat Soy", () => {
-    ann = sit_down("Ann")
-    ann.type_text("1\n")
-    wait_for_sample(ann, 2)
+    ann = score_first_sample("Ann", 1)
     scenarios.move_clock(11m)
     ann.type_text("2\n")
     expect ann.wait_for_exit(5s) == 1 and not ann.stdout().contains("saved")
@@ -449,9 +454,7 @@ test "a session that's abandoned under its booth can't be finished there" with s
 test "only the key has the names, and no file has an unfinished session's scores" with scenarios {
   with_study("Oatmeal Soybean --scale 99999999", () => {
     _ = taste("Ann", "1 87654321")
-    bob = sit_down("Bob")
-    bob.type_text("76543218\n")
-    wait_for_sample(bob, 2)
+    bob = score_first_sample("Bob", 76543218)
     expect scenarios.count_files_containing("87654321") == 1
     expect scenarios.count_writes_containing("76543218") == 0
     for name in ["Oatmeal", "Soybean"] {
@@ -510,9 +513,7 @@ test "after a backup is put back, a taster's first booth ends and her second car
   with_study("Oat Soy", () => {
     bob = sit_down("Bob")
     backup = contents_of("s/study.json")
-    first = sit_down("Ann")
-    first.type_text("9\n")
-    wait_for_sample(first, 2)
+    first = score_first_sample("Ann", 9)
     leave(bob, :types_q)
     write_file("s/study.json", backup)
     second = sit_down("Ann")
@@ -572,9 +573,7 @@ test "the scores have completed sessions only, with nothing from an earlier atte
   with_study("Oat Soy", () => {
     expect run_command("booth s Ann", input: "1\n").exit_code == 1
     expect run_command("booth s Bob", input: "2\n").exit_code == 1
-    cy = sit_down("Cy")
-    cy.type_text("3\n")
-    wait_for_sample(cy, 2)
+    cy = score_first_sample("Cy", 3)
     expect run_command("scores s") == CommandResult { stdout: scores_header }
 
     di = taste("Di", "4 5")
@@ -738,7 +737,7 @@ fn check_id_prompt(lines: [IdLine]) {
   with_study("Oat Soy", () => {
     if seated is some(id) {
       booth = run_command("booth s", input: "{input}1\n2\n")
-      expect booth.exit_code == 0 and booth.stdout.starts_with("{screen}Welcome.\n")
+      expect booth.exit_code == 0 and booth.stdout.starts_with(screen + welcome)
       expect json.decode_saved<Study>(contents_of("s/study.json")).tasters
           .map((_, one) => copy one.name)
         == [id]
@@ -784,9 +783,7 @@ test "the report counts only completed sessions in its scores and its balance" w
   with_study("Oat Soy Rice", () => {
     _ = taste("Ann", "9 5 1")
     _ = taste("Bob", "6 2 8")
-    cy = sit_down("Cy")
-    cy.type_text("1\n")
-    wait_for_sample(cy, 2)
+    cy = score_first_sample("Cy", 1)
     expect run_command("booth s Di", input: "1\n1\n").exit_code == 1
 
     expect run_command("report s").stdout == """
@@ -861,9 +858,7 @@ test "the report says when the study is balanced, and not before" with scenarios
 test "a booth waits out a failing disk, and the scores count once" with scenarios {
   fault: scenarios.DiskFault = each(:full, :error, :error_after(1))
   with_study("Oat Soy", () => {
-    ann = sit_down("Ann")
-    ann.type_text("7\n")
-    wait_for_sample(ann, 2)
+    ann = score_first_sample("Ann", 7)
     set_disk_fault(fault)
     ann.type_text("3\n")
     wait(1m)
@@ -965,9 +960,7 @@ fn move_folder(from: Str, to: Str) { by_hand(() => io.rename("./{from}", "./{to}
 
 test "a booth waits for a folder that's moved away for a moment" with scenarios {
   with_study("Oat Soy", () => {
-    ann = sit_down("Ann")
-    ann.type_text("7\n")
-    wait_for_sample(ann, 2)
+    ann = score_first_sample("Ann", 7)
     move_folder("s", "away")
     ann.type_text("4\n")
     wait(2s)
@@ -1052,9 +1045,7 @@ fn replace_folder_by_copy() {
 test "at whatever point of a save a copy replaces the folder, the scores end up in the copy"
     with scenarios {
   with_study("Oat Soy", () => {
-    ann = sit_down("Ann")
-    ann.type_text("7\n")
-    wait_for_sample(ann, 2)
+    ann = score_first_sample("Ann", 7)
     (code, _) = stalling(
       () => {
         ann.type_text("4\n")
@@ -1199,9 +1190,7 @@ test "removing a stuck lock lets no writer in, and the whole wait is still 30 se
 
 test "a booth that can't get the lock keeps trying until the idle limit" with scenarios {
   with_study("Oat Soy --idle 2m", () => {
-    ann = sit_down("Ann")
-    ann.type_text("7\n")
-    wait_for_sample(ann, 2)
+    ann = score_first_sample("Ann", 7)
     stuck = jam_the_lock()
     ann.type_text("3\n")
     expect ann.wait_for_exit(2m) is none
@@ -1219,9 +1208,7 @@ test "a booth that can't get the lock keeps trying until the idle limit" with sc
 test "removing the lock of a booth that's stalled in its last save erases nobody's scores"
     with scenarios {
   with_study("Oat Soy", () => {
-    ann = sit_down("Ann")
-    ann.type_text("7\n")
-    wait_for_sample(ann, 2)
+    ann = score_first_sample("Ann", 7)
 
     // She's left in her second sync, after she has loaded the study and before she replaces it.
     set_disk_fault(:slow(10s))
@@ -1359,17 +1346,17 @@ test "a booth asks each question, and goes back as far as the sample's first" wi
     typed = "b y 20 6 y 5 3 B b b 12 4 Y b 1 b 2 3 y "
     retry_aroma = "Please type a whole number from 1 to 20.\n{aroma_prompt}"
     retry_body = "Please type a whole number from 1 to 5.\n{body_prompt}"
-    expect run_command("booth s Bob", input: typed.replace(" ", "\n")) == CommandResult {
-      stdout: "Welcome.\n{codes_label}243 280\nType q to leave, or b to go back.\n\n"
-        + "Sample 1 of 2: taste 243.\n{aroma_prompt}{retry_aroma.repeat(2)}"
-        + "{body_prompt}{retry_body.repeat(2)}"
-        + "{keep_prompt("20, 5")}Please type y or b.\n{keep_prompt("20, 5")}"
-        + "{body_prompt}{aroma_prompt}{retry_aroma}{body_prompt}{keep_prompt("12, 4")}"
-        + "Sample 2 of 2: taste 280.\n{aroma_prompt}{retry_aroma}"
-        + "{body_prompt}{aroma_prompt}{body_prompt}{keep_prompt("2, 3")}"
-        + thanks,
-    }
-
+    screen = samples_screen(
+      [243, 280],
+      [
+        "{aroma_prompt}{retry_aroma.repeat(2)}{body_prompt}{retry_body.repeat(2)}"
+          + "{keep_prompt("20, 5")}Please type y or b.\n{keep_prompt("20, 5")}"
+          + "{body_prompt}{aroma_prompt}{retry_aroma}{body_prompt}{keep_prompt("12, 4")}",
+        "{aroma_prompt}{retry_aroma}{body_prompt}{aroma_prompt}{body_prompt}{keep_prompt("2, 3")}",
+      ],
+    )
+    expect run_command("booth s Bob", input: typed.replace(" ", "\n"))
+      == CommandResult { stdout: welcome + screen + thanks }
     expect saved_scores() == [anns_scores, "Bob: 12 4 2 3"]
   })
 }
@@ -1480,7 +1467,7 @@ test "a bad question is quoted and changes nothing, whether or not the tasting h
 test "setting a ballot needs a study and its own key, and printing one needs no key"
     with scenarios {
   with_study("Oat Soy", () => {
-    expect run_command("ballot other Aroma") == failure("there's no study in that folder")
+    expect run_command("ballot other Aroma") == failure(no_study)
     expect run_command("init other Rice Hemp").exit_code == 0
     write_file("s/study-key.json", contents_of("other/study-key.json"))
     expect run_command("ballot s Oat") == failure(wrong_key)
@@ -1681,11 +1668,17 @@ fn key_file(names: [Str]) -> Text {
     .replace("NAMES", names.join(`", "`))
 }
 
-// What a booth shows, given the prompts of each sample.
-fn ballot_screen(codes: [Int], prompts: [Text]) -> Text {
-  var screen = "Welcome.\n{codes_label}{spaced(codes)}\nType q to leave, or b to go back.\n\n"
+const welcome = "Welcome.\n"
+const welcome_back = "Welcome back. Please start again from the first sample.\n"
+
+// What a booth shows between its welcome and its thanks. With a ballot, it takes each sample's
+// prompts. With none, the scale is 9 and every score makes sense.
+fn samples_screen(codes: [Int], prompts: [Text] = []) -> Text {
+  going_back = if prompts.is_empty() { "" } else { ", or b to go back" }
+  var screen = "{codes_label}{spaced(codes)}\nType q to leave{going_back}.\n\n"
   for at, code in codes {
-    screen.add("Sample {at + 1} of {codes.size}: taste {code}.\n{prompts[at]}")
+    screen.add("Sample {at + 1} of {codes.size}: taste {code}")
+    screen.add(if prompts.is_empty() { ", and score it from 1 to 9: " } else { ".\n{prompts[at]}" })
   }
 
   screen
@@ -1702,7 +1695,7 @@ test "a study from before there were ballots takes one, and runs to its results"
     expect run_command("ballot s Aroma 'Mouth coating:5'")
       == CommandResult { stdout: "Aroma: 1 to 9\nMouth coating: 1 to 5\n" }
 
-    ann = ballot_screen(
+    ann = samples_screen(
       [551, 345, 917],
       [
         both + keep_prompt("7, 3"),
@@ -1711,13 +1704,14 @@ test "a study from before there were ballots takes one, and runs to its results"
       ],
     )
     expect run_command("booth s Ann", input: "7\n3\ny\n4\n6\n5\ny\n8\n1\n8\nY\n")
-      == CommandResult { stdout: ann + thanks }
+      == CommandResult { stdout: welcome + ann + thanks }
 
     bob = run_command("booth s Bob", input: "1\n1\ny\n1\n1\ny\n1\n1\nq\n")
     expect bob.exit_code == 1 and bob.stderr.contains("left")
-    expect bob.stdout == ballot_screen([415, 600, 576], List.filled(3, both + keep_prompt("1, 1")))
+    expect bob.stdout
+      == welcome + samples_screen([415, 600, 576], List.filled(3, both + keep_prompt("1, 1")))
 
-    cy = ballot_screen(
+    cy = samples_screen(
       [415, 600, 576],
       [
         "{both}{keep_prompt("2, 2")}{coating}{both}{keep_prompt("5, 1")}",
@@ -1726,7 +1720,7 @@ test "a study from before there were ballots takes one, and runs to its results"
       ],
     )
     expect run_command("booth s Cy", input: "2\n2\nb\nB\n5\n1\ny\nb\n9\n2\ny\n6\n3\nb\n4\ny\n")
-      == CommandResult { stdout: cy + thanks }
+      == CommandResult { stdout: welcome + cy + thanks }
 
     expect run_command("ballot s 'Mouth coating:5' Aroma") == failure("the tasting has begun")
     report = """
@@ -1823,13 +1817,8 @@ test "products are renamed in the middle of a tasting, for earlier sessions too"
     expect run_command("rename s rice RICE") == renamed("Rice", "RICE")
     expect contents_of("s/study.json") == saved
 
-    expect run_command("booth s Bob", input: "5\n9\n6\n") == CommandResult {
-      stdout: "Welcome back. Please start again from the first sample.\n"
-        + "{codes_label}415 600 576\nType q to leave.\n\n"
-        + "Sample 1 of 3: taste 415, and score it from 1 to 9: "
-        + "Sample 2 of 3: taste 600, and score it from 1 to 9: "
-        + "Sample 3 of 3: taste 576, and score it from 1 to 9: {thanks}",
-    }
+    expect run_command("booth s Bob", input: "5\n9\n6\n")
+      == CommandResult { stdout: welcome_back + samples_screen([415, 600, 576]) + thanks }
 
     scores = """
       taster,attempt,order,position,code,product,previous,score
@@ -1869,13 +1858,6 @@ test "products are renamed in the middle of a tasting, for earlier sessions too"
   })
 }
 
-// What a booth shows after its welcome, if both of the scores make sense.
-fn two_samples(first: Int, second: Int) -> Text {
-  "{codes_label}{first} {second}\nType q to leave.\n\n"
-    + "Sample 1 of 2: taste {first}, and score it from 1 to 9: "
-    + "Sample 2 of 2: taste {second}, and score it from 1 to 9: {thanks}"
-}
-
 test "a tasting with stray answers, a number for an ID and Turkish names runs to its results"
     with scenarios {
   with_files(study_file(products: 2), key_file(["İncir", "Soy"]), () => {
@@ -1883,12 +1865,12 @@ test "a tasting with stray answers, a number for an ID and Turkish names runs to
     expect run_command("booth s", input: "7\n4\n5\n").exit_code == 1
     expect run_command("booth s", input: "q\nno\n3\nY\nİpek\n5\n6\n") == CommandResult {
       stdout: "{id_prompt}{id_query("q")}{id_prompt}{id_query("3")}{id_query("Y")}"
-        + "Welcome.\n{two_samples(551, 345)}",
+        + "{welcome}{samples_screen([551, 345])}{thanks}",
     }
 
     expect run_command("booth s", input: "12\n\n 7 \nYES\n8\n2\n") == CommandResult {
       stdout: "{id_prompt}{id_query("12")}{id_prompt}{id_query("7")}"
-        + "Welcome.\n{two_samples(415, 600)}",
+        + "{welcome}{samples_screen([415, 600])}{thanks}",
     }
 
     expect run_command("booth s ipek", input: "1\n2\n") == CommandResult {
@@ -1910,9 +1892,8 @@ test "IŞIK is welcomed back to an older study in which Işık has finished" wit
     `"işik":{"name":"IŞIK","order":1,"attempts":1,"session":1,"state":"abandoned"}`,
   ])
   with_files(saved, key_file(["İncir", "Soy"]), () => {
-    expect run_command("booth s IŞIK", input: "3\n9\n") == CommandResult {
-      stdout: "Welcome back. Please start again from the first sample.\n{two_samples(415, 600)}",
-    }
+    expect run_command("booth s IŞIK", input: "3\n9\n")
+      == CommandResult { stdout: welcome_back + samples_screen([415, 600]) + thanks }
   })
 }
 
@@ -1938,9 +1919,7 @@ test "a rename changes only the name in what the leader sees, even with no ID in
 test "a rename leaves a live session alone, and doesn't even save that a taster has left"
     with scenarios {
   with_study("Oatt Soy", () => {
-    ann = sit_down("Ann")
-    ann.type_text("7\n")
-    wait_for_sample(ann, 2)
+    ann = score_first_sample("Ann", 7)
     leave(sit_down("Bob"), :is_killed)
     before = contents_of("s/study.json")
     expect run_command("rename s Oatt Oatmeal") == renamed("Oatt", "Oatmeal")
@@ -1999,7 +1978,7 @@ test "a rename fails as the sheet does without a sound study and its key" with s
     sheet = run_command("sheet s")
     expect sheet.exit_code == 1 and run_command("rename s {names}") == sheet
     expect (read_file("s/study.json"), read_file("s/study-key.json")) == before
-    expect run_command("rename other {names}") == failure("there's no study in that folder")
+    expect run_command("rename other {names}") == failure(no_study)
   })
 }
 

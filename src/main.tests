@@ -2,53 +2,28 @@
 import file_details
 import io
 import json
-import sim
 import tasks
 import unicode
 import server/scenarios {
-  CommandResult, HostProcess, becomes_true, start_command, wait, check_all_or_nothing,
-  check_concurrent, read_file, remove_file, run_command, set_disk_fault, write_file,
+  CommandResult, HostProcess, becomes_true, check_all_or_nothing, check_concurrent, read_file,
+  remove_file, run_command, set_disk_fault, start_command, wait, write_file,
 }
 import ./study { Study }
-
-fn with_machine(scene: fn()) { scenarios.run(main, autostart: false, scene) }
-
-// Runs the scene with a study in the folder s.
-fn with_study(products: Str, scene: fn()) {
-  with_machine(() => {
-    expect run_command("init s {products}").exit_code == 0
-    scene()
-  })
+import ./scenes/helpers/booths {
+  Leaving, Mark, aroma_prompt, body_prompt, codes_label, codes_shown, id_prompt, id_query,
+  keep_prompt, leave, samples_screen, score_first_sample, session_ended, sit_down, spaced, taste,
+  thanks, wait_for_sample, welcome, welcome_back,
+}
+import ./scenes/helpers/commands {
+  bad_name, ballot_scores_header, codes_of, damaged_study, failure, head_count, no_study,
+  products_of, renamed, saved_scores, scores_header, taken_name, unknown_name, wrong_key,
+}
+import ./scenes/helpers/machine { by_hand, contents_of, stalling, with_files, with_study }
+import ./scenes/helpers/saved_files {
+  anns_scores, ballot_study, first_key, first_study, key_file, study_file, with_ballot_study,
 }
 
-// Runs the scene with these as the study and its key in the folder s.
-fn with_files(study: Str, key: Str, scene: fn()) {
-  with_machine(() => {
-    write_file("s/study.json", study)
-    write_file("s/study-key.json", key)
-    scene()
-  })
-}
-
-fn failure(message: Str) -> CommandResult {
-  CommandResult { exit_code: 1, stderr: "tasting: {message}\n" }
-}
-
-// The words in one column of the kitchen's sheet, for an order that counts from 1.
-fn sheet_column(order: Int, column: Int) -> List<Text> {
-  sheet = run_command("sheet s").stdout
-  var cells = List<Text>()
-  for line in sheet.lines() {
-    words = line.words().list()
-    if words[0] == "{order}" { cells.push(words[column]) }
-  }
-
-  cells
-}
-
-fn codes_of(order: Int) -> List<Text> { sheet_column(order, 2) }
-
-fn products_of(order: Int) -> List<Text> { sheet_column(order, 3) }
+pub fn with_machine(scene: fn()) { scenarios.run(main, autostart: false, scene) }
 
 test "init makes a study, and the sheet lists its orders" with scenarios {
   with_machine(() => {
@@ -150,12 +125,6 @@ test "the results can be read from a read-only folder" with scenarios {
   })
 }
 
-fn contents_of(path: Str) -> Text { read_file(path) else panic("the test made that file") }
-
-const no_study = "there's no study in that folder"
-const damaged_study = "study.json is damaged, or is from a newer version"
-const wrong_key = "study-key.json is damaged, or is from another study"
-
 test "the leader's commands refuse any key but the study's own" with scenarios {
   command = each("sheet s", "report s", "scores s")
   with_study("Oat Soy", () => {
@@ -187,15 +156,6 @@ test "a key that's edited by hand is believed" with scenarios {
     expect products_of(1) == ["Oat", "Soy"]
   })
 }
-
-// These files are as the first version saved them, with no ID.
-const first_key = `{"products":["Oat","Soy"]}`
-
-const first_study = `{"plan":{"products":2,"top_score":9,"idle_limit":600000,`
-  + `"codes":[[131,307],[243,280]]},"tasters":{`
-  + `"ann":{"name":"Ann","order":0,"attempts":1,"session":0,"state":{"completed":[7,2]}},`
-  + `"bob":{"name":"Bob","order":1,"attempts":1,"session":1,`
-  + `"state":{"live":"2027-01-07T17:46:30.937551Z"}}},"sessions_started":2}`
 
 test "a study from the first version can be finished, but not with a newer study's key"
     with scenarios {
@@ -257,12 +217,6 @@ test "a study that breaks a rule is reported, and is neither served nor overwrit
   })
 }
 
-// This is as the first version with ballots saved it.
-const ballot_study = `{"plan":{"products":2,"top_score":9,"idle_limit":600000,`
-  + `"codes":[[131,307],[243,280]],"ballot":[{"name":"Aroma","top":20},{"name":"Body","top":5}]},`
-  + `"tasters":{"ann":{"name":"Ann","order":0,"attempts":1,"session":0,`
-  + `"state":{"completed":[20,5,11,1]}}},"sessions_started":1}`
-
 test "a ballot's results have a table of means for each question, and a row for each score"
     with scenarios {
   with_ballot_study(() => {
@@ -307,39 +261,6 @@ test "the shortest idle limit that init takes can be read back" with scenarios {
   with_study("Oat Soy --idle 1s", () => { expect taste("Ann", "1 2") == codes_of(1) })
 }
 
-const codes_label = "Your samples, in order: "
-
-fn codes_shown(screen: Str) -> List<Text> {
-  (_, some(rest)) = screen.cut_text(codes_label) else return []
-  rest.cut('\n').0.words().map(code => copy code)
-}
-
-fn wait_for_sample(booth: HostProcess, number: Int) {
-  expect becomes_true(5s, () => booth.stdout().contains("Sample {number} of"))
-}
-
-// Starts a booth, and leaves its taster at the first sample.
-fn sit_down(taster: Str) -> HostProcess {
-  booth = start_command("booth s {taster}")
-  wait_for_sample(booth, 1)
-  booth
-}
-
-// Starts a booth, and leaves its taster at the second sample.
-fn score_first_sample(taster: Str, score: Int) -> HostProcess {
-  booth = sit_down(taster)
-  booth.type_text("{score}\n")
-  wait_for_sample(booth, 2)
-  booth
-}
-
-// Runs a whole session, and returns its codes.
-fn taste(taster: Str, scores: Str) -> List<Text> {
-  session = run_command("booth s {taster}", input: "{scores.replace(" ", "\n")}\n")
-  expect session.exit_code == 0
-  codes_shown(session.stdout)
-}
-
 test "a booth asks for an ID and for each score, until the answer makes sense" with scenarios {
   with_study("Oat Soy --scale 5", () => {
     codes = codes_of(1)
@@ -358,26 +279,6 @@ test "a booth asks for an ID and for each score, until the answer makes sense" w
       stderr: "You've already finished this tasting. Thank you.\n",
     }
   })
-}
-
-type Leaving = types_q | closes_input | is_killed | hangs_up | goes_idle
-
-fn leave(booth: HostProcess, way: Leaving) {
-  match way {
-    :types_q => booth.type_text("q\n")
-    :closes_input => booth.close_input()
-    :is_killed => booth.signal(:kill)
-    :hangs_up => booth.signal(:hup)
-    :goes_idle => wait(10m)
-  }
-
-  expect booth.wait_for_exit(5s) is some(code) and code != 0
-  expect booth.stderr() == match way {
-    :types_q | :closes_input =>
-      "\nYou left before the end, so your scores won't be used. You can start again.\n"
-    :goes_idle => "\nNo score came in time, so your scores won't be used. You can start again.\n"
-    :is_killed | :hangs_up => ""
-  }
 }
 
 test "however a taster leaves, their order is refilled, and is theirs if they return"
@@ -506,8 +407,6 @@ test "a booth that's left over from a replaced study doesn't hold up the new one
   })
 }
 
-const session_ended = "This session has ended, and its scores won't be used. You can start again.\n"
-
 test "after a backup is put back, a taster's first booth ends and her second carries on"
     with scenarios {
   with_study("Oat Soy", () => {
@@ -551,21 +450,6 @@ test "a session that a backup doesn't have is never taken for one that's started
     expect scores.lines()[1..].filter_map(row => row.split(',').get(4)).join(" ")
       == codes_shown(second.stdout()).join(" ")
   })
-}
-
-const scores_header = "taster,attempt,order,position,code,product,previous,score\n"
-const ballot_scores_header = "taster,attempt,order,position,code,product,previous,question,score\n"
-
-// All the scores in the CSV, with a line such as "Ann: 7 4" for each taster.
-fn saved_scores() -> List<Text> {
-  scores = run_command("scores s")
-  expect scores.exit_code == 0
-  var lines = List<Text>()
-  for rows in scores.stdout.lines()[1..].chunks_by(row => copy row.cut(',').0) {
-    lines.push("{rows[0].cut(',').0}: {rows.filter_map(row => row.cut_last(',').1).join(" ")}")
-  }
-
-  lines
 }
 
 test "the scores have completed sessions only, with nothing from an earlier attempt"
@@ -657,10 +541,6 @@ test "two tasters whom an earlier version told apart by an i both keep their ses
     expect saved_scores() == ["{finished}: 7 2", "{unfinished}: 4 5"]
   })
 }
-
-const id_prompt = "Your taster ID: "
-
-fn id_query(typed: Str) -> Text { "If {typed} is your ID, type yes. If not, type your ID: " }
 
 test "stray scores at the ID prompt are queried, and start no session" with scenarios {
   with_study("Oat Soy", () => {
@@ -947,12 +827,6 @@ test "time that's lost to a failing disk counts against the idle limit" with sce
     wait(2m)
     set_disk_fault(:ok)
     expect ann.wait_for_exit(5s) == 1 and ann.stderr().contains("This session has ended")
-  })
-}
-
-fn by_hand(act: fn() fails io.Error) {
-  scenarios.main_host().run_function(() => {
-    act() catch error { panic("{error}") }
   })
 }
 
@@ -1326,21 +1200,6 @@ test "whatever fails, a taster who's told that they've finished has their scores
   })
 }
 
-// Runs the scene with a study that asks about Aroma and Body, and that Ann has completed.
-fn with_ballot_study(scene: fn()) { with_files(ballot_study, first_key, scene) }
-
-// What `saved_scores` gives for Ann in that study.
-const anns_scores = "Ann: 20 5 11 1"
-
-const aroma_prompt = "Aroma, from 1 to 20: "
-const body_prompt = "Body, from 1 to 5: "
-
-fn keep_prompt(scores: Str) -> Text { "You gave {scores}. Type y to keep, or b to go back: " }
-
-fn head_count() -> Text {
-  run_command("report s").stdout.cut('\n').0.trim_prefix("Tasters: ")
-}
-
 test "a booth asks each question, and goes back as far as the sample's first" with scenarios {
   with_ballot_study(() => {
     typed = "b y 20 6 y 5 3 B b b 12 4 Y b 1 b 2 3 y "
@@ -1640,52 +1499,6 @@ test "any typing gives the scores that were kept, and the balance of a study wit
   })
 }
 
-const study_id = "c88f03df-a29f-4149-a5bf-cf6b3b3ec358"
-
-// A study of two or three products, as it has been saved since there were IDs. It has no ballot,
-// and each of its tasters has had one session.
-fn study_file(products: Int, tasters: [Str] = []) -> Text {
-  codes = match products {
-    2 => "[551,345],[415,600]"
-    3 => "[551,345,917],[415,600,576],[895,110,704],[442,493,928],[495,416,307],[172,595,215]"
-    else => panic("there are only codes for two or three products")
-  }
-
-  plan = `{"id":"ID","products":PRODUCTS,"top_score":9,"idle_limit":600000,"codes":[CODES]}`
-    .replace("PRODUCTS", "{products}")
-    .replace("CODES", codes)
-    .replace("ID", study_id)
-  `{"plan":PLAN,"tasters":{TASTERS},"sessions_started":SESSIONS}`
-    .replace("PLAN", plan)
-    .replace("SESSIONS", "{tasters.size}")
-    .replace("TASTERS", tasters.join(","))
-}
-
-// The key for such a study.
-fn key_file(names: [Str]) -> Text {
-  `{"study_id": "ID", "products": ["NAMES"]}`
-    .replace("ID", study_id)
-    .replace("NAMES", names.join(`", "`))
-}
-
-const welcome = "Welcome.\n"
-const welcome_back = "Welcome back. Please start again from the first sample.\n"
-
-// What a booth shows between its welcome and its thanks. With a ballot, it takes each sample's
-// prompts. With none, the scale is 9 and every score makes sense.
-fn samples_screen(codes: [Int], prompts: [Text] = []) -> Text {
-  going_back = if prompts.is_empty() { "" } else { ", or b to go back" }
-  var screen = "{codes_label}{spaced(codes)}\nType q to leave{going_back}.\n\n"
-  for at, code in codes {
-    screen.add("Sample {at + 1} of {codes.size}: taste {code}")
-    screen.add(if prompts.is_empty() { ", and score it from 1 to 9: " } else { ".\n{prompts[at]}" })
-  }
-
-  screen
-}
-
-const thanks = "\nYour scores are saved. Thank you!\n"
-
 test "a study from before there were ballots takes one, and runs to its results" with scenarios {
   (aroma, coating) = ("Aroma, from 1 to 9: ", "Mouth coating, from 1 to 5: ")
   both = aroma + coating
@@ -1792,17 +1605,6 @@ test "a study from before there were ballots takes one, and runs to its results"
     expect run_command("scores s") == CommandResult { stdout: scores }
   })
 }
-
-fn renamed(was: Str, now: Str) -> CommandResult {
-  CommandResult { stdout: "Renamed {was} to {now}.\n" }
-}
-
-fn bad_name(typed: Str, why: Str) -> CommandResult {
-  CommandResult { exit_code: 2, stderr: "tasting: bad name \"{typed}\": {why}\n" }
-}
-
-const unknown_name = "no product has that name"
-const taken_name = "another product has that name"
 
 test "products are renamed in the middle of a tasting, for earlier sessions too" with scenarios {
   saved = study_file(products: 3, tasters: [
@@ -2016,19 +1818,6 @@ test "whatever fails, a rename leaves the old name or the new one" with scenario
   })
 }
 
-// Stalls the commands before one of the file operations that they make during `work`, for as long
-// as `meanwhile` takes. Between them, a test's runs try every operation, and the end.
-fn stalling<A: Owned, B: Owned>(
-  work: concurrent fn() -> A,
-  meanwhile: concurrent fn() -> B,
-) -> (A, B) {
-  beyond_last = 95
-  operation = each(1..=beyond_last)
-  (stalled, outcome) = sim.pause_at_file_operation(operation, 5m, work, _ => meanwhile())
-  if operation == beyond_last { expect outcome is none }
-  (stalled, outcome else meanwhile())
-}
-
 // Each command that changes a study, with how to see that its change is there.
 table Writer   | command: Str        | input: Str     | reader: Str | trace: Str {
   booth        | "booth s Ann"       | "7\ny\n4\ny\n" | "scores s"  | "Ann,"
@@ -2067,9 +1856,7 @@ test "wherever a command stalls and has its lock removed, no change that succeed
   })
 }
 
-// A model of the spec, which knows only what the booths and the kitchen's sheet show.
 type Person = Int where 0 <= it < 5
-type Mark = Int where 1 <= it <= 9
 
 type Event =
   | arrives(Person)
@@ -2217,8 +2004,6 @@ fn expected_tables(names: [Text], trays: [List<Text>]) -> List<Text> {
 }
 
 fn place_of(name: Text, tray: [Text]) -> Int { tray.find(name) else panic("a tray has them all") }
-
-fn spaced(numbers: [Int]) -> Text { numbers.map(number => "{number}").join(" ") }
 
 fn mean_text(total: Int, count: Int) -> Text {
   if count == 0 { return "-" }

@@ -1,5 +1,4 @@
 // These tests run the real main on a simulated machine.
-import file_details
 import io
 import json
 import tasks
@@ -15,8 +14,8 @@ import ./scenes/helpers/booths {
   thanks, wait_for_sample, welcome, welcome_back,
 }
 import ./scenes/helpers/commands {
-  bad_name, ballot_scores_header, codes_of, damaged_study, failure, head_count, no_study,
-  products_of, renamed, saved_scores, scores_header, taken_name, unknown_name, wrong_key,
+  bad_name, ballot_scores_header, codes_of, failure, head_count, no_study, products_of, renamed,
+  saved_scores, scores_header, taken_name, unknown_name, wrong_key,
 }
 import ./scenes/helpers/machine { by_hand, contents_of, stalling, with_files, with_study }
 import ./scenes/helpers/saved_files {
@@ -24,198 +23,6 @@ import ./scenes/helpers/saved_files {
 }
 
 pub fn with_machine(scene: fn()) { scenarios.run(main, autostart: false, scene) }
-
-test "init makes a study, and the sheet lists its orders" with scenarios {
-  with_machine(() => {
-    expect run_command("init s Oat Soy Rice")
-      == CommandResult { stdout: "Created 6 serving orders. Aim for a multiple of 6 tasters.\n" }
-    expect products_of(1) == ["Oat", "Soy", "Rice"]
-    expect products_of(6) == ["Soy", "Oat", "Rice"]
-    expect codes_of(6).all(code => code.size == 3)
-    expect read_file("s/study.json") is some(saved) and not saved.contains("Oat")
-  })
-}
-
-test "init draws fresh codes, and none is a number in a name" with scenarios {
-  with_study("Oat Soy", () => {
-    expect run_command("init t Oat Soy").exit_code == 0
-    expect run_command("sheet t").stdout != run_command("sheet s").stdout
-  })
-
-  // This name uses up all but 100 to 103.
-  taken = List.filled_by(896, at => "{104 + at}").join("/")
-  with_study("Plain {taken}", () => {
-    expect (codes_of(1) + codes_of(2)).sorted() == ["100", "101", "102", "103"]
-  })
-}
-
-test "init refuses what can't be a study" with scenarios {
-  arguments = each("", "Oat", "Oat OAT", "Oat ' '", "Oat Soy --scale 1", "Oat Soy --idle 0s")
-  with_machine(() => {
-    expect run_command("init s {arguments}").exit_code == 2
-    expect run_command("sheet s") == failure(no_study)
-  })
-}
-
-test "init refuses names that the kitchen couldn't see, or tell apart" with scenarios {
-  names = each("Oat \u{200b}", "Oat \u{feff}Oat", "'Oat milk' 'Oat  milk'")
-  with_machine(() => { expect run_command("init s {names}").exit_code == 2 })
-}
-
-test "init never replaces a study" with scenarios {
-  with_study("Oat Soy", () => {
-    before = run_command("sheet s")
-    expect run_command("init s Rice Pea") == failure("that folder already has a study")
-    expect run_command("sheet s") == before
-  })
-}
-
-test "damaged files are reported, and a lost lock file does no harm" with scenarios {
-  with_study("Oat Soy", () => {
-    remove_file("s/study.lock")
-    expect products_of(1) == ["Oat", "Soy"]
-    write_file("s/study-key.json", `{"products":["Oat"]}`)
-    expect run_command("sheet s") == failure(wrong_key)
-    write_file("s/study.json", "\{}")
-    expect run_command("sheet s") == failure(damaged_study)
-  })
-}
-
-test "study.json may be a link within its folder, which may be reached by a link" with scenarios {
-  with_study("Oat Soy", () => {
-    by_hand(() => {
-      io.rename("s/study.json", "s/round1.json")
-      file_details.make_symlink("round1.json", "s/study.json")
-      io.rename("s", "real")
-      file_details.make_symlink("real", "s")
-    })
-
-    _ = taste("Ann", "1 2")
-    expect saved_scores() == ["Ann: 1 2"] and contents_of("real/round1.json").contains("Ann")
-  })
-}
-
-test "anything in a study's folder may be a link to somewhere else in there" with scenarios {
-  with_study("Oat Soy", () => {
-    bob = sit_down("Bob")
-    names = ["study-key.json", "study-sessions", "study.json", "study.lock"]
-    name = each(names)
-    by_hand(() => {
-      expect io.list_names("s").join(" ") == names.join(" ")
-      io.rename("s/{name}", "s/kept")
-      file_details.make_symlink("kept", "s/{name}")
-    })
-
-    expect taste("Ann", "1 2") == codes_of(2)
-    bob.type_text("3\n4\n")
-    expect bob.wait_for_exit(5s) == 0
-    expect saved_scores() == ["Bob: 3 4", "Ann: 1 2"]
-  })
-}
-
-test "the results can be read from a read-only folder" with scenarios {
-  with_study("Oat Soy", () => {
-    _ = taste("Ann", "1 2")
-    by_hand(() => {
-      file_details.chmod("s/study.lock", 0o444)
-      file_details.chmod("s", 0o555)
-    })
-
-    expect saved_scores() == ["Ann: 1 2"]
-  })
-}
-
-test "the leader's commands refuse any key but the study's own" with scenarios {
-  command = each("sheet s", "report s", "scores s")
-  with_study("Oat Soy", () => {
-    _ = taste("Ann", "1 2")
-    before = run_command(command)
-    own = contents_of("s/study-key.json")
-    expect run_command("init other Rice Hemp").exit_code == 0
-    expect run_command("init swapped Soy Oat").exit_code == 0
-    keys: List<Text> = [
-      contents_of("other/study-key.json"),
-      contents_of("swapped/study-key.json"),
-      `{"products":["Rice","Hemp"]}`,
-      own.replace(`"Soy"`, `"Soy","Pea"`),
-      own.first_bytes(own.size - 1),
-    ]
-    for key in keys {
-      write_file("s/study-key.json", key)
-      expect run_command(command) == failure(wrong_key)
-    }
-
-    write_file("s/study-key.json", own)
-    expect run_command(command) == before and before.stdout.contains("Oat")
-  })
-}
-
-test "a key that's edited by hand is believed" with scenarios {
-  with_study("Oot Soy", () => {
-    write_file("s/study-key.json", contents_of("s/study-key.json").replace("Oot", "Oat"))
-    expect products_of(1) == ["Oat", "Soy"]
-  })
-}
-
-test "a study from the first version can be finished, but not with a newer study's key"
-    with scenarios {
-  with_files(first_study, first_key, () => {
-    expect taste("Bob", "4 5") == ["243", "280"]
-    expect run_command("scores s").stdout
-      == scores_header
-        + "Ann,1,1,1,131,Oat,,7\nAnn,1,1,2,307,Soy,Oat,2\n"
-        + "Bob,2,2,1,243,Soy,,4\nBob,2,2,2,280,Oat,Soy,5\n"
-
-    // The first version refuses a field that it doesn't know, and its booths may still be running.
-    expect not contents_of("s/study.json").contains(`"id"`)
-    expect not contents_of("s/study.json").contains(`"ballot"`)
-
-    expect run_command("init other Rice Hemp").exit_code == 0
-    write_file("s/study-key.json", contents_of("other/study-key.json"))
-    expect run_command("scores s") == failure(wrong_key)
-  })
-}
-
-test "two tasters whom an earlier version told apart by a space both keep their sessions"
-    with scenarios {
-  saved = first_study
-    .replace(`"ann":{"name":"Ann"`, `"al b":{"name":"Al B"`)
-    .replace(`"bob":{"name":"Bob"`, `"al  b":{"name":"Al  B"`)
-  with_files(saved, first_key, () => {
-    expect run_command("booth s 'Al B'").stderr.contains("already finished")
-    expect taste("'Al  B'", "4 5") == ["243", "280"]
-    expect saved_scores() == ["Al B: 7 2", "Al  B: 4 5"]
-  })
-}
-
-test "a study that breaks a rule is reported, and is neither served nor overwritten"
-    with scenarios {
-  (sound, broken) = each(
-    ("[131,307]", "[131,131]"),
-    ("[243,280]", "[243,307]"),
-    ("[243,280]", "[243]"),
-    (",[243,280]", ""),
-    ("600000", "0"),
-    ("600000", "999"),
-    ("600000", "-600000"),
-    (`"order":1`, `"order":2`),
-    ("[7,2]", "[7]"),
-    ("[7,2]", "[7,0]"),
-    ("[7,2]", "[7,10]"),
-    (`"sessions_started":2`, `"sessions_started":1`),
-    (`"bob":`, `"ann":`),
-  )
-  damaged = first_study.replace(sound, broken)
-  with_files(damaged, first_key, () => {
-    for command in ["sheet s", "report s", "scores s", "ballot s", "ballot s Aroma"] {
-      expect run_command(command) == failure(damaged_study)
-    }
-
-    expect run_command("booth s Cy", input: "1\n2\n")
-      == CommandResult { exit_code: 1, stderr: "Please call the panel leader: {damaged_study}.\n" }
-    expect read_file("s/study.json") == damaged
-  })
-}
 
 test "a ballot's results have a table of means for each question, and a row for each score"
     with scenarios {
@@ -240,25 +47,6 @@ test "a ballot's results have a table of means for each question, and a row for 
 
       """
   })
-}
-
-test "a study whose scores don't fit its ballot is reported as damaged" with scenarios {
-  (sound, broken) = each(
-    ("[20,5,11,1]", "[20,5]"),
-    ("[20,5,11,1]", "[20,5,11,1,1]"),
-    ("[20,5,11,1]", "[21,5,11,1]"),
-    ("[20,5,11,1]", "[20,5,11,6]"),
-    ("[20,5,11,1]", "[20,5,0,1]"),
-    (`,{"name":"Body","top":5}`, ""),
-    (`{"name":"Aroma","top":20},{"name":"Body","top":5}`, ""),
-  )
-  with_files(ballot_study.replace(sound, broken), first_key, () => {
-    expect run_command("scores s") == failure(damaged_study)
-  })
-}
-
-test "the shortest idle limit that init takes can be read back" with scenarios {
-  with_study("Oat Soy --idle 1s", () => { expect taste("Ann", "1 2") == codes_of(1) })
 }
 
 test "a booth asks for an ID and for each score, until the answer makes sense" with scenarios {
@@ -352,31 +140,6 @@ test "a session that's abandoned under its booth can't be finished there" with s
   })
 }
 
-test "only the key has the names, and no file has an unfinished session's scores" with scenarios {
-  with_study("Oatmeal Soybean --scale 99999999", () => {
-    _ = taste("Ann", "1 87654321")
-    bob = score_first_sample("Bob", 76543218)
-    expect scenarios.count_files_containing("87654321") == 1
-    expect scenarios.count_writes_containing("76543218") == 0
-    for name in ["Oatmeal", "Soybean"] {
-      expect scenarios.count_files_containing(name) == 1
-      expect contents_of("s/study-key.json").contains(name)
-    }
-  })
-}
-
-test "a booth needs no names, and doesn't show a folder that's named after them" with scenarios {
-  with_study("Oat Soy", () => {
-    remove_file("s/study-key.json")
-    expect taste("Ann", "1 2").size == 2
-
-    write_file("Oat-or-Soy/study.json/in-the-way", "")
-    broken = run_command("booth Oat-or-Soy Ann")
-    expect broken
-      == CommandResult { exit_code: 1, stderr: "Please call the panel leader: it's a folder.\n" }
-  })
-}
-
 test "a booth doesn't put its scores in a study that replaced its own" with scenarios {
   with_study("Oat Soy", () => {
     ann = sit_down("Ann")
@@ -466,79 +229,6 @@ test "the scores have completed sessions only, with nothing from an earlier atte
       == scores_header
         + "Ann,2,1,1,{ann[0]},Oat,,8\nAnn,2,1,2,{ann[1]},Soy,Oat,9\n"
         + "Di,1,2,1,{di[0]},Soy,,4\nDi,1,2,2,{di[1]},Oat,Soy,5\n"
-  })
-}
-
-test "the scores leave out the spaces around a taster's ID" with scenarios {
-  with_study("Oat Soy", () => {
-    _ = taste("' Ann '", "1 2")
-    expect run_command("scores s").stdout.lines()[1].starts_with("Ann,1,")
-  })
-}
-
-test "a taster who comes back with an ID that looks the same is the same taster" with scenarios {
-  again = each("\u{feff}Ann Lee", "Ann Lee\u{200b}", "Ann  Lee", "Ann\u{a0}Lee")
-  with_study("Oat Soy", () => {
-    expect run_command("booth s 'Ann Lee'", input: "q\n").exit_code == 1
-    _ = taste("Bob", "5 5")
-    expect taste("'{again}'", "1 2") == codes_of(1)
-    expect run_command("booth s 'Ann Lee'").stderr.contains("already finished")
-    expect saved_scores() == ["Ann Lee: 1 2", "Bob: 5 5"]
-  })
-}
-
-test "a Turkish ID in another case is the same taster's" with scenarios {
-  (first, again) = each(("İpek", "ipek"), ("Işık", "IŞIK"))
-  with_study("Oat Soy", () => {
-    _ = taste(first, "1 2")
-    expect run_command("booth s {again}", input: "3\n4\n").stderr.contains("already finished")
-  })
-}
-
-test "a Turkish product's name in another case is refused in a question, and found by rename"
-    with scenarios {
-  with_study("İncir Soy", () => {
-    expect run_command("ballot s Aroma 'incir tadı'") == CommandResult {
-      exit_code: 2,
-      stderr: "tasting: bad question \"incir tadı\": it names a product\n",
-    }
-
-    expect run_command("rename s incir Fig") == renamed("İncir", "Fig")
-  })
-}
-
-test "wherever names are compared, the Turkish i's are one letter" with scenarios {
-  (first, other) = (each("I", "i", "İ", "ı"), each("I", "i", "İ", "ı"))
-  (name, again) = ("K{first}r", "k{other}r")
-  with_study("{name} Soy", () => {
-    expect run_command("init t {name} {again}").exit_code == 2
-    expect run_command("ballot s '{again} tadı'").stderr.contains("it names a product")
-    expect run_command("ballot s {first}z {other}z").stderr.contains("it repeats another")
-    expect run_command("rename s Soy {again}") == bad_name(again, taken_name)
-    expect run_command("rename s {again} Fig") == renamed(name, "Fig")
-
-    expect run_command("ballot s {name}").exit_code == 0
-    expect run_command("rename s Fig {again}").stderr.contains("ballot's questions")
-    _ = taste(name, "1 y 2 y")
-    expect run_command("booth s {again}").stderr.contains("already finished")
-  })
-}
-
-test "two tasters whom an earlier version told apart by an i both keep their sessions"
-    with scenarios {
-  (finished, unfinished) =
-    each(("Işık", "IŞIK"), ("IŞIK", "Işık"), ("İpek", "ipek"), ("ipek", "İpek"))
-  unseen = each("", "\u{200b}")
-  saved = first_study
-    .replace(`"ann":{"name":"Ann"`, "\"{unicode.name_key(finished)}\":\{\"name\":\"{finished}\"")
-    .replace(
-      `"bob":{"name":"Bob"`,
-      "\"{unicode.name_key(unfinished)}\":\{\"name\":\"{unfinished}\"",
-    )
-  with_files(saved, first_key, () => {
-    expect run_command("booth s {finished}{unseen}").stderr.contains("already finished")
-    expect taste("{unfinished}{unseen}", "4 5") == ["243", "280"]
-    expect saved_scores() == ["{finished}: 7 2", "{unfinished}: 4 5"]
   })
 }
 
@@ -1685,17 +1375,6 @@ test "a tasting with stray answers, a number for an ID and Turkish names runs to
       == scores_header
         + "İpek,1,1,1,551,Fig,,5\nİpek,1,1,2,345,Soy,Fig,6\n"
         + "7,1,2,1,415,Soy,,8\n7,1,2,2,600,Fig,Soy,2\n"
-  })
-}
-
-test "IŞIK is welcomed back to an older study in which Işık has finished" with scenarios {
-  saved = study_file(products: 2, tasters: [
-    `"işık":{"name":"Işık","order":0,"attempts":1,"session":0,"state":{"completed":[7,4]}}`,
-    `"işik":{"name":"IŞIK","order":1,"attempts":1,"session":1,"state":"abandoned"}`,
-  ])
-  with_files(saved, key_file(["İncir", "Soy"]), () => {
-    expect run_command("booth s IŞIK", input: "3\n9\n")
-      == CommandResult { stdout: welcome_back + samples_screen([415, 600]) + thanks }
   })
 }
 

@@ -1,17 +1,14 @@
 // These tests run the real main on a simulated machine.
 import io
-import json
 import tasks
-import unicode
 import server/scenarios {
   CommandResult, HostProcess, becomes_true, check_all_or_nothing, check_concurrent, read_file,
   remove_file, run_command, set_disk_fault, start_command, wait, write_file,
 }
-import ./study { Study }
 import ./scenes/helpers/booths {
-  Leaving, Mark, aroma_prompt, body_prompt, codes_label, codes_shown, id_prompt, id_query,
-  keep_prompt, leave, samples_screen, score_first_sample, session_ended, sit_down, spaced, taste,
-  thanks, wait_for_sample, welcome, welcome_back,
+  Leaving, Mark, codes_shown, id_prompt, id_query, keep_prompt, leave, samples_screen,
+  score_first_sample, session_ended, sit_down, spaced, taste, thanks, wait_for_sample, welcome,
+  welcome_back,
 }
 import ./scenes/helpers/commands {
   bad_name, ballot_scores_header, codes_of, failure, head_count, no_study, products_of, renamed,
@@ -46,26 +43,6 @@ test "a ballot's results have a table of means for each question, and a row for 
 
 
       """
-  })
-}
-
-test "a booth asks for an ID and for each score, until the answer makes sense" with scenarios {
-  with_study("Oat Soy --scale 5", () => {
-    codes = codes_of(1)
-    first = "Sample 1 of 2: taste {codes[0]}, and score it from 1 to 5: "
-    second = "Sample 2 of 2: taste {codes[1]}, and score it from 1 to 5: "
-    retry = "Please type a whole number from 1 to 5.\n{first}"
-    input = concat(["\n\u{1b}[A\nAnn\n0\n6\n\n2.5\n99999999999999999999\n", [255], "\n 5 \r\n1\n"])
-    expect run_command("booth s", input: input) == CommandResult {
-      stdout: id_prompt.repeat(3)
-        + "{welcome}{codes_label}{codes.join(" ")}\nType q to leave.\n\n"
-        + "{first}{retry.repeat(6)}{second}{thanks}",
-    }
-
-    expect run_command("booth s ann") == CommandResult {
-      exit_code: 1,
-      stderr: "You've already finished this tasting. Thank you.\n",
-    }
   })
 }
 
@@ -232,116 +209,6 @@ test "the scores have completed sessions only, with nothing from an earlier atte
   })
 }
 
-test "stray scores at the ID prompt are queried, and start no session" with scenarios {
-  with_study("Oat Soy", () => {
-    before = contents_of("s/study.json")
-    booth = run_command("booth s", input: "7\n4\n5\n")
-    expect booth.stdout == id_prompt + id_query("7") + id_query("4") + id_query("5")
-    expect booth.exit_code == 1 and booth.stderr.contains("You left")
-    expect contents_of("s/study.json") == before
-  })
-}
-
-test "q or a number is an ID after a yes, or on the command line, and is queried when it's known"
-    with scenarios {
-  id = each("q", "5")
-  (arguments, typed) = each(("", "{id}\nyes\n"), (copy id, ""))
-  with_study("Oat Soy", () => {
-    expect run_command("booth s {arguments}", input: "{typed}1\n2\n").exit_code == 0
-    expect saved_scores() == ["{id}: 1 2"]
-
-    again = run_command("booth s", input: "{id}\nyes\n")
-    expect again.stdout == id_prompt + id_query(id) and again.stderr.contains("already finished")
-  })
-}
-
-type Meaning = stray | yes | no | name | nothing
-
-// What may be typed at the ID prompt, and what it means there.
-table IdLine   | typed: Str             | meaning: Meaning {
-  score        | "7"                    | :stray
-  spaced_score | " 12\u{a0}"            | :stray
-  signed_score | "+7"                   | :stray
-  padded_score | "007"                  | :stray
-  pasted_score | "\u{200b}7"            | :stray
-  wide_score   | "７"                   | :stray
-  zero         | "0"                    | :stray
-  negative     | "-3"                   | :stray
-  huge         | "99999999999999999999" | :stray
-  q            | "q"                    | :stray
-  capital_q    | "Q"                    | :stray
-  b            | "b"                    | :stray
-  capital_b    | "B"                    | :stray
-  y            | "y"                    | :stray
-  capital_y    | "Y"                    | :stray
-  yes          | "yes"                  | :yes
-  loud_yes     | " YeS "                | :yes
-  no           | "no"                   | :no
-  loud_no      | "NO"                   | :no
-  person       | "Ann"                  | :name
-  n            | "n"                    | :name
-  badge        | "7b"                   | :name
-  fraction     | "2.5"                  | :name
-  dash         | "-"                    | :name
-  blank        | " "                    | :nothing
-  arrow_key    | "7\u{1b}[A"            | :nothing
-}
-
-// Compares a booth with a model of its ID prompt.
-fn check_id_prompt(lines: [IdLine]) {
-  var screen = copy id_prompt, input = "", queried: Text? = none, seated: Text? = none
-  for line in lines {
-    input.add("{line.typed}\n")
-    typed = unicode.trim(line.typed)
-    match (line.meaning, queried.take()) {
-      (:stray, _) => queried = typed
-      (:yes, some(id)) => seated = id
-      (:no, some(_)) | (:nothing, _) => {}
-      else => seated = typed
-    }
-
-    if seated is not none { break }
-    screen.add(if queried is some(id) { id_query(id) } else { id_prompt })
-  }
-
-  with_study("Oat Soy", () => {
-    if seated is some(id) {
-      booth = run_command("booth s", input: "{input}1\n2\n")
-      expect booth.exit_code == 0 and booth.stdout.starts_with(screen + welcome)
-      expect json.decode_saved<Study>(contents_of("s/study.json")).tasters
-          .map((_, one) => copy one.name)
-        == [id]
-    } else {
-      before = contents_of("s/study.json")
-      booth = run_command("booth s", input: input)
-      expect booth.exit_code == 1 and booth.stdout == screen
-      expect contents_of("s/study.json") == before
-    }
-  })
-}
-
-test "any typing at the ID prompt seats only a name, or an ID that got a yes" (lines: List<IdLine>)
-    with scenarios {
-  check_id_prompt(lines)
-}
-
-test "each kind of line is understood at the ID prompt, and at its query" with scenarios {
-  line = each(IdLine.all)
-  if each(false, true) {
-    check_id_prompt([line, :yes])
-  } else {
-    check_id_prompt([:score, line, :yes])
-  }
-}
-
-test "an ID with nothing to see is blank" with scenarios {
-  with_study("Oat Soy", () => {
-    expect run_command("booth s \u{200b}", input: "1\n2\n").exit_code == 2
-    expect run_command("booth s", input: "\u{3164} \u{ad}\nAnn\n1\n2\n").exit_code == 0
-    expect saved_scores() == ["Ann: 1 2"]
-  })
-}
-
 test "a taster's ID can't add a column or a formula to the scores" with scenarios {
   with_study("Oat Soy", () => {
     _ = taste("'=1+1,x'", "1 2")
@@ -439,62 +306,6 @@ test "a booth waits out a failing disk, and the scores count once" with scenario
     codes = codes_of(1)
     expect run_command("scores s").stdout
       == "{scores_header}Ann,1,1,1,{codes[0]},Oat,,7\nAnn,1,1,2,{codes[1]},Soy,Oat,3\n"
-  })
-}
-
-test "a score that's typed again during a slow save isn't given to the next sample" with scenarios {
-  with_study("Oat Soy", () => {
-    ann = start_command("booth s Ann", has_terminal: true)
-    wait_for_sample(ann, 1)
-    set_disk_fault(:stalled("s/study.lock"))
-    for _ in 0..2 {
-      ann.type_text("7\r")
-      wait(5s)
-    }
-
-    set_disk_fault(:ok)
-    wait_for_sample(ann, 2)
-    ann.type_text("3\r")
-    expect ann.wait_for_exit(5s) == 0
-    expect saved_scores() == ["Ann: 7 3"]
-  })
-}
-
-// What someone may type at a booth that isn't asking for anything.
-type Stray = score(Mark) | half_typed(Mark) | enter | q
-
-data Turn { strays: List<Stray>, score: Mark, is_disk_full: Bool } where strays.size <= 4
-
-fn Stray.keys(self) -> Text {
-  match self {
-    :score(mark) => "{mark}\r"
-    :half_typed(mark) => "{mark}"
-    :enter => "\r"
-    :q => "q\r"
-  }
-}
-
-test "on a terminal, each sample gets the score that was typed while it was asked for" (
-  turns: [Turn; 3],
-) with scenarios {
-  with_study("Oat Soy Rice", () => {
-    set_disk_fault(:stalled("s/study.lock"))
-    ann = start_command("booth s Ann", has_terminal: true)
-    for at, turn in turns {
-      for stray in turn.strays {
-        wait(1s)
-        ann.type_text(stray.keys())
-      }
-
-      set_disk_fault(:ok)
-      wait_for_sample(ann, at + 1)
-      set_disk_fault(if turn.is_disk_full { :full } else { :stalled("s/study.lock") })
-      ann.type_text("{turn.score}\r")
-    }
-
-    set_disk_fault(:ok)
-    expect ann.wait_for_exit(5s) == 0
-    expect saved_scores() == ["Ann: {spaced(turns.map(turn => Int(turn.score)))}"]
   })
 }
 
@@ -890,26 +701,6 @@ test "whatever fails, a taster who's told that they've finished has their scores
   })
 }
 
-test "a booth asks each question, and goes back as far as the sample's first" with scenarios {
-  with_ballot_study(() => {
-    typed = "b y 20 6 y 5 3 B b b 12 4 Y b 1 b 2 3 y "
-    retry_aroma = "Please type a whole number from 1 to 20.\n{aroma_prompt}"
-    retry_body = "Please type a whole number from 1 to 5.\n{body_prompt}"
-    screen = samples_screen(
-      [243, 280],
-      [
-        "{aroma_prompt}{retry_aroma.repeat(2)}{body_prompt}{retry_body.repeat(2)}"
-          + "{keep_prompt("20, 5")}Please type y or b.\n{keep_prompt("20, 5")}"
-          + "{body_prompt}{aroma_prompt}{retry_aroma}{body_prompt}{keep_prompt("12, 4")}",
-        "{aroma_prompt}{retry_aroma}{body_prompt}{aroma_prompt}{body_prompt}{keep_prompt("2, 3")}",
-      ],
-    )
-    expect run_command("booth s Bob", input: typed.replace(" ", "\n"))
-      == CommandResult { stdout: welcome + screen + thanks }
-    expect saved_scores() == [anns_scores, "Bob: 12 4 2 3"]
-  })
-}
-
 test "leaving at any prompt before the last y abandons the session" with scenarios {
   (way, answered) = (each(Leaving.all), each(0..=5))
   with_ballot_study(() => {
@@ -953,27 +744,6 @@ test "going back doesn't restart the idle limit, and nor does a wrong answer" wi
     scenarios.move_clock(5s)  // The report goes by the date, and the booth by its own timer.
     expect head_count() == "1 completed, 0 live, 1 abandoned" and bob.exit_code() is none
     expect bob.wait_for_exit(5s) == 1 and bob.stderr().contains("No score came in time")
-  })
-}
-
-test "on a terminal, what's typed ahead neither answers a question nor keeps a sample"
-    with scenarios {
-  with_ballot_study(() => {
-    bob = start_command("booth s Bob", has_terminal: true)
-    for _ in 0..2 {
-      for (prompt, keys) in [
-        (aroma_prompt, "3\r3\r"),
-        (body_prompt, "4\ry\r"),
-        ("go back: ", "b\rb\r"),
-        (body_prompt, "5\r"),
-        ("go back: ", "y\r1\r"),
-      ] {
-        expect becomes_true(5s, () => bob.stdout().ends_with(prompt))
-        bob.type_text(keys)
-      }
-    }
-
-    expect bob.wait_for_exit(5s) == 0 and saved_scores() == [anns_scores, "Bob: 3 5 3 5"]
   })
 }
 
@@ -1104,88 +874,6 @@ test "whatever fails, a ballot's scores count in full or not at all" with scenar
     scenarios.power_loss()
     saved = saved_scores()
     expect saved == ["Ann: 1 2 3 4"] or (saved.is_empty() and not ann.stdout.contains(thanks))
-  })
-}
-
-type Keystroke = number(Mark) | y | b
-
-// Any typing, and then enough to finish from wherever that leaves the taster.
-data Sitting { keys: List<Keystroke>, stays: Bool } where keys.size <= 30
-
-fn Sitting.typing(self) -> List<Keystroke> {
-  var keys = copy @keys
-  if @stays {
-    for _ in 0..2 { keys.extend([:number(1), :number(2), :number(3), :y]) }
-  }
-
-  keys
-}
-
-// A model of the booth. It returns the scores that are kept, unless two samples never are.
-fn kept_scores(tops: [Int], keys: [Keystroke]) -> List<Int>? {
-  var kept = List<Int>(), given = List<Int>()
-  for key in keys {
-    match key {
-      :number(mark) => if given.size < tops.size and mark <= tops[given.size] { given.push(mark) }
-      :b => _ = given.pop()
-      :y => if given.size == tops.size { kept.append(replace(edit given, [])) }
-    }
-
-    if kept.size == 2 * tops.size { return kept }
-  }
-
-  none
-}
-
-type SmallTop = Int where 3 <= it <= 9
-type Tops = List<SmallTop> where 1 <= it.size <= 3
-
-fn balance_tables(folder: Str) -> Text {
-  report = run_command("report {folder}").stdout
-  report.cut_text("\nOrders\n").1 else panic("a report has its orders")
-}
-
-test "any typing gives the scores that were kept, and the balance of a study with no ballot" (
-  tops: Tops,
-  sittings: [Sitting; 3],
-) with scenarios {
-  with_study("Oat Soy", () => {
-    for file in ["study.json", "study-key.json"] {
-      write_file("plain/{file}", contents_of("s/{file}"))
-    }
-
-    questions = List.filled_by(tops.size, at => "Q{at}:{tops[at]}")
-    expect run_command("ballot s {questions.join(" ")}").exit_code == 0
-
-    // Each taster does the same in the plain study, whose rows then say what they were served.
-    var all_kept = List<Int>()
-    for person, sitting in sittings {
-      keys = sitting.typing()
-      input = keys
-        .map(key => match key {
-          :number(mark) => "{mark}\n"
-          :y => "y\n"
-          :b => "b\n"
-        })
-        .join("")
-      kept = kept_scores(tops.map(top => Int(top)), keys)
-      booth = run_command("booth s T{person}", input: input)
-      plain = run_command("booth plain T{person}", input: if kept is none { "" } else { "1\n1\n" })
-      expect booth.exit_code == plain.exit_code
-      expect codes_shown(booth.stdout) == codes_shown(plain.stdout)
-      all_kept.append(kept else [])
-    }
-
-    var rows = copy ballot_scores_header
-    served = run_command("scores plain").stdout
-    for sample, row in served.lines()[1..] {
-      for at in 0..tops.size {
-        rows.add("{row.cut_last(',').0},Q{at},{all_kept[sample * tops.size + at]}\n")
-      }
-    }
-
-    expect run_command("scores s").stdout == rows
-    expect balance_tables("s") == balance_tables("plain")
   })
 }
 

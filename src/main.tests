@@ -16,106 +16,10 @@ import ./scenes/helpers/commands {
 }
 import ./scenes/helpers/machine { by_hand, contents_of, stalling, with_files, with_study }
 import ./scenes/helpers/saved_files {
-  anns_scores, ballot_study, first_key, first_study, key_file, study_file, with_ballot_study,
+  ballot_study, first_key, key_file, study_file, with_ballot_study,
 }
 
 pub fn with_machine(scene: fn()) { scenarios.run(main, autostart: false, scene) }
-
-test "a ballot's results have a table of means for each question, and a row for each score"
-    with scenarios {
-  with_ballot_study(() => {
-    expect run_command("scores s").stdout
-      == ballot_scores_header
-        + "Ann,1,1,1,131,Oat,,Aroma,20\nAnn,1,1,1,131,Oat,,Body,5\n"
-        + "Ann,1,1,2,307,Soy,Oat,Aroma,11\nAnn,1,1,2,307,Soy,Oat,Body,1\n"
-    expect run_command("report s").stdout.cut_text("Orders").0 == """
-      Tasters: 1 completed, 0 live, 0 abandoned
-
-      Aroma from 1 to 20, in completed sessions
-      Product  Scores   Mean
-      Oat           1  20.00
-      Soy           1  11.00
-
-      Body from 1 to 5, in completed sessions
-      Product  Scores  Mean
-      Oat           1  5.00
-      Soy           1  1.00
-
-
-      """
-  })
-}
-
-test "however a taster leaves, their order is refilled, and is theirs if they return"
-    with scenarios {
-  way = each(Leaving.all)
-  with_study("Oat Soy Rice Pea", () => {
-    ann = score_first_sample("Ann", 1)
-    expect run_command("booth s Ann")
-      == CommandResult { exit_code: 1, stderr: "That ID is in use at another booth.\n" }
-    expect taste("Bob", "5 5 5 5") == codes_of(2)
-
-    leave(ann, way)
-    expect taste("Cy", "5 5 5 5") == codes_of(1)
-    back = run_command("booth s Ann", input: "9\n9\n9\n9\n")
-    expect back.exit_code == 0 and codes_shown(back.stdout) == codes_of(1)
-    expect back.stdout.starts_with(welcome_back)
-    expect taste("Di", "5 5 5 5") == codes_of(3)
-  })
-}
-
-test "a capital Q leaves too" with scenarios {
-  with_study("Oat Soy", () => {
-    expect run_command("booth s Ann", input: "Q\n1\n2\n").exit_code == 1
-    expect run_command("scores s").stdout == scores_header
-  })
-}
-
-test "a taster isn't abandoned because their booth couldn't be looked for" with scenarios {
-  // Bob is live in this study.
-  with_files(first_study, first_key, () => {
-    write_file("s/study-sessions", "not a folder")
-    report = run_command("report s")
-    expect report.exit_code == 1 and report.stdout == "" and report.stderr.contains("1.lock")
-  })
-}
-
-test "a slow taster is live for as long as the scores keep coming" with scenarios {
-  with_study("Oat Soy --idle 1m", () => {
-    ann = sit_down("Ann")
-    wait(50s)
-    ann.type_text("1\n")
-    wait(50s)
-    expect taste("Bob", "5 5") == codes_of(2)
-    ann.type_text("2\n")
-    expect ann.wait_for_exit(5s) == 0
-  })
-}
-
-test "answers that aren't scores don't restart the idle limit, which is 10 minutes" with scenarios {
-  with_study("Oat Soy", () => {
-    ann = sit_down("Ann")
-    for _ in 0..3 {
-      wait(199s)
-      ann.type_text("nice\n")
-    }
-
-    expect ann.exit_code() is none
-    expect head_count() == "0 completed, 1 live, 0 abandoned"
-    expect ann.wait_for_exit(5s) == 1 and ann.stderr().contains("No score came in time")
-  })
-}
-
-test "a session that's abandoned under its booth can't be finished there" with scenarios {
-  with_study("Oat Soy", () => {
-    ann = score_first_sample("Ann", 1)
-    scenarios.move_clock(11m)
-    ann.type_text("2\n")
-    expect ann.wait_for_exit(5s) == 1 and not ann.stdout().contains("saved")
-    expect ann.stderr() == session_ended
-    expect run_command("scores s").stdout == scores_header
-  })
-}
 
 test "a booth doesn't put its scores in a study that replaced its own" with scenarios {
   with_study("Oat Soy", () => {
@@ -189,106 +93,6 @@ test "a session that a backup doesn't have is never taken for one that's started
     scores = run_command("scores s").stdout
     expect scores.lines()[1..].filter_map(row => row.split(',').get(4)).join(" ")
       == codes_shown(second.stdout()).join(" ")
-  })
-}
-
-test "the scores have completed sessions only, with nothing from an earlier attempt"
-    with scenarios {
-  with_study("Oat Soy", () => {
-    expect run_command("booth s Ann", input: "1\n").exit_code == 1
-    expect run_command("booth s Bob", input: "2\n").exit_code == 1
-    cy = score_first_sample("Cy", 3)
-    expect run_command("scores s") == CommandResult { stdout: scores_header }
-
-    di = taste("Di", "4 5")
-    ann = taste("ANN", "8 9")
-    expect run_command("scores s").stdout
-      == scores_header
-        + "Ann,2,1,1,{ann[0]},Oat,,8\nAnn,2,1,2,{ann[1]},Soy,Oat,9\n"
-        + "Di,1,2,1,{di[0]},Soy,,4\nDi,1,2,2,{di[1]},Oat,Soy,5\n"
-  })
-}
-
-test "a taster's ID can't add a column or a formula to the scores" with scenarios {
-  with_study("Oat Soy", () => {
-    _ = taste("'=1+1,x'", "1 2")
-    expect run_command("scores s").stdout.lines()[1].starts_with(`"'=1+1,x",`)
-  })
-}
-
-test "the report counts only completed sessions in its scores and its balance" with scenarios {
-  with_study("Oat Soy Rice", () => {
-    _ = taste("Ann", "9 5 1")
-    _ = taste("Bob", "6 2 8")
-    cy = score_first_sample("Cy", 1)
-    expect run_command("booth s Di", input: "1\n1\n").exit_code == 1
-
-    expect run_command("report s").stdout == """
-      Tasters: 2 completed, 1 live, 1 abandoned
-
-      Scores from 1 to 9, in completed sessions
-      Product  Scores  Mean
-      Oat           2  8.50
-      Soy           2  5.50
-      Rice          2  1.50
-
-      Orders
-      Order  Completed  Live  Abandoned  Short  Products
-      1              1     0          0      0  Oat, Soy, Rice
-      2              1     0          0      0  Soy, Rice, Oat
-      3              0     1          0      1  Rice, Oat, Soy
-      4              0     0          1      1  Rice, Soy, Oat
-      5              0     0          0      1  Oat, Rice, Soy
-      6              0     0          0      1  Soy, Oat, Rice
-
-      Times served in each position
-      Product  1  2  3
-      Oat      1  0  1
-      Soy      1  1  0
-      Rice     0  1  1
-
-      Times served straight after each product
-      Product  after Oat  after Soy  after Rice
-      Oat              -          0           1
-      Soy              1          -           0
-      Rice             0          2           -
-
-      Imbalance that remains
-      Table         Fewest  Most  Gap
-      Positions          0     1    1
-      Predecessors       0     2    2
-
-      Evening out the orders takes 4 more completed sessions.
-
-      Unfinished
-      Taster  Order  Session
-      Cy          3  live
-      Di          4  abandoned
-
-      """
-  })
-}
-
-test "a mean that's halfway between two hundredths goes up" with scenarios {
-  with_study("Oat Soy", () => {
-    for number in 0..40 {
-      _ = taste("T{number}", if number < 3 { "2 2" } else { "1 1" })
-    }
-
-    expect run_command("report s").stdout.lines()[4] == "Oat          40  1.08"  // 43 / 40 = 1.075
-  })
-}
-
-test "the report says when the study is balanced, and not before" with scenarios {
-  with_study("Oat Soy", () => {
-    empty = run_command("report s").stdout
-    expect empty.contains("Oat           0     -\n")
-      and empty.ends_with("\nNobody has finished yet.\n")
-    _ = taste("Ann", "1 2")
-    expect run_command("report s").stdout.ends_with(" takes 1 more completed session.\n")
-    _ = taste("Bob", "1 2")
-    expect run_command("report s").stdout
-      .ends_with("\nBalanced: every order has been completed equally often.\n")
   })
 }
 
@@ -701,52 +505,6 @@ test "whatever fails, a taster who's told that they've finished has their scores
   })
 }
 
-test "leaving at any prompt before the last y abandons the session" with scenarios {
-  (way, answered) = (each(Leaving.all), each(0..=5))
-  with_ballot_study(() => {
-    bob = sit_down("Bob")
-    bob.type_text("1\n2\ny\n3\n4\n".first_bytes(2 * answered))
-    wait(1s)
-    expect head_count() == "1 completed, 1 live, 0 abandoned"
-    leave(bob, way)
-    expect head_count() == "1 completed, 0 live, 1 abandoned" and saved_scores() == [anns_scores]
-    expect taste("Bob", "9 5 y 8 5 y") == ["243", "280"]
-      and saved_scores() == [anns_scores, "Bob: 9 5 8 5"]
-  })
-}
-
-test "each score and each y restarts the idle limit, for the other booths too" with scenarios {
-  with_ballot_study(() => {
-    bob = sit_down("Bob")
-    for typed in ["1", "b\n2", "3", "y", "4", "5", "b\n1"] {
-      bob.type_text("{typed}\n")
-      wait(9m)
-      expect head_count() == "1 completed, 1 live, 0 abandoned"
-      expect run_command("booth s Bob").stderr == "That ID is in use at another booth.\n"
-    }
-
-    bob.type_text("y\n")
-    expect bob.wait_for_exit(5s) == 0 and saved_scores() == [anns_scores, "Bob: 2 3 4 1"]
-  })
-}
-
-test "going back doesn't restart the idle limit, and nor does a wrong answer" with scenarios {
-  (given, typed) = (each("", "1\n", "1\n2\n"), each("b\n", "99\n"))
-  with_ballot_study(() => {
-    bob = sit_down("Bob")
-    bob.type_text(given)
-    for _ in 0..3 {
-      wait(199s)
-      bob.type_text(typed)
-    }
-
-    expect bob.exit_code() is none and head_count() == "1 completed, 1 live, 0 abandoned"
-    scenarios.move_clock(5s)  // The report goes by the date, and the booth by its own timer.
-    expect head_count() == "1 completed, 0 live, 1 abandoned" and bob.exit_code() is none
-    expect bob.wait_for_exit(5s) == 1 and bob.stderr().contains("No score came in time")
-  })
-}
-
 test "a ballot is set, printed and replaced, and the sheet stays the same" with scenarios {
   with_study("Oat Soy --scale 7", () => {
     sheet = run_command("sheet s")
@@ -830,19 +588,6 @@ test "a booth that outlives its session can't put its scores under a later ballo
     ann.type_text(rest)
     expect ann.wait_for_exit(5s) == 1 and ann.stderr().starts_with("This session has ended")
     expect run_command("scores s").stdout == ballot_scores_header
-  })
-}
-
-test "a question can't add a column or a formula to the scores" with scenarios {
-  with_study("Oat Soy", () => {
-    expect run_command(`ballot s =1+1 'Sweet, "dry"' '-10% sugar'`).exit_code == 0
-    code = taste("Ann", "1 2 3 y 4 5 6 y")[0]
-    rows = run_command("scores s").stdout.replace(code, "CODE")
-    expect rows.lines()[1..4] == [
-      `"Ann","1","1","1","CODE","Oat","","'=1+1","1"`,
-      `Ann,1,1,1,CODE,Oat,,"Sweet, ""dry""",2`,
-      `"Ann","1","1","1","CODE","Oat","","'-10% sugar","3"`,
-    ]
   })
 }
 

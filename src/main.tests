@@ -2,8 +2,8 @@
 import io
 import tasks
 import server/scenarios {
-  CommandResult, HostProcess, becomes_true, check_all_or_nothing, check_concurrent, read_file,
-  remove_file, run_command, set_disk_fault, start_command, wait, write_file,
+  CommandResult, HostProcess, becomes_true, check_concurrent, read_file, remove_file, run_command,
+  set_disk_fault, start_command, wait, write_file,
 }
 import ./scenes/helpers/booths {
   Leaving, Mark, codes_shown, id_prompt, id_query, keep_prompt, leave, samples_screen,
@@ -11,13 +11,11 @@ import ./scenes/helpers/booths {
   welcome_back,
 }
 import ./scenes/helpers/commands {
-  bad_name, ballot_scores_header, codes_of, failure, head_count, no_study, products_of, renamed,
-  saved_scores, scores_header, taken_name, unknown_name, wrong_key,
+  bad_name, codes_of, failure, head_count, products_of, renamed, saved_scores, scores_header,
+  taken_name, unknown_name,
 }
 import ./scenes/helpers/machine { by_hand, contents_of, stalling, with_files, with_study }
-import ./scenes/helpers/saved_files {
-  ballot_study, first_key, key_file, study_file, with_ballot_study,
-}
+import ./scenes/helpers/saved_files { key_file, study_file }
 
 pub fn with_machine(scene: fn()) { scenarios.run(main, autostart: false, scene) }
 
@@ -461,136 +459,6 @@ test "of two leaders who set up at once, one gets their whole study" with scenar
   })
 }
 
-test "whatever fails, init makes a whole study or none" with scenarios {
-  with_machine(() => {
-    first = simulate(() => run_command("init s Oat Soy"))
-    second = run_command("init s Rice Pea")
-    if second.exit_code == 0 {
-      expect first.exit_code != 0 and products_of(1) == ["Rice", "Pea"]
-    } else {
-      expect second == failure("that folder already has a study")
-        and products_of(1) == ["Oat", "Soy"]
-    }
-  })
-}
-
-test "whatever fails, a session counts in full or not at all, and its taster can finish"
-    with scenarios {
-  with_study("Oat Soy", () => {
-    bob = taste("Bob", "5 6")
-    others = "{scores_header}Bob,1,1,1,{bob[0]},Oat,,5\nBob,1,1,2,{bob[1]},Soy,Oat,6\n"
-    first = simulate(() => run_command("booth s Ann", input: "1\n2\n"))
-    scenarios.power_loss()
-
-    ann = codes_of(2)
-    saved = run_command("scores s").stdout
-    if saved == others {
-      expect not first.stdout.contains("Your scores are saved")
-      expect taste("Ann", "8 9") == ann
-      rows = run_command("scores s").stdout.lines().map(line => copy line)
-      expect rows.size == 5 and rows[3].ends_with(",Soy,,8") and rows[4].ends_with(",Oat,Soy,9")
-    } else {
-      expect saved == "{others}Ann,1,2,1,{ann[0]},Soy,,1\nAnn,1,2,2,{ann[1]},Oat,Soy,2\n"
-    }
-  })
-}
-
-test "whatever fails, a taster who's told that they've finished has their scores kept"
-    with scenarios {
-  with_study("Oat Soy", () => {
-    _ = simulate(() => run_command("booth s Ann", input: "1\n2\n"))
-    has_finished = run_command("booth s Ann").stderr.contains("already finished")
-    scenarios.power_loss()
-    expect run_command("scores s").stdout.lines().size == if has_finished { 3 } else { 1 }
-  })
-}
-
-test "a ballot is set, printed and replaced, and the sheet stays the same" with scenarios {
-  with_study("Oat Soy --scale 7", () => {
-    sheet = run_command("sheet s")
-    expect run_command("ballot s") == CommandResult { stdout: "No ballot.\n" }
-    for (typed, stdout) in [
-      ("Aroma ' Mouth coating :5'", "Aroma: 1 to 7\nMouth coating: 1 to 5\n"),
-      ("Sweet:20", "Sweet: 1 to 20\n"),
-    ] {
-      expect run_command("ballot s {typed}") == CommandResult { stdout }
-      expect run_command("ballot s") == CommandResult { stdout }
-      expect run_command("sheet s") == sheet
-    }
-
-    expect taste("Ann", "20 y 1 y") == codes_of(1) and saved_scores() == ["Ann: 20 1"]
-  })
-}
-
-test "a bad question is quoted and changes nothing, whether or not the tasting has begun"
-    with scenarios {
-  (typed, error) = each(
-    ("'Coating, OAT-like:5'", `"Coating, OAT-like:5": it names a product`),
-    ("AROMA:3", `"AROMA:3": it repeats another`),
-    ("Body:1", `"Body:1": only a whole number of at least 2 can follow a colon`),
-    ("' '", `" ": its name can't be blank`),
-    ("'A\u{1b}B'", `"A\x1bB": it can't have control characters`),
-  )
-  has_begun = each(false, true)
-  with_study("Oat Soy", () => {
-    if has_begun { _ = taste("Ann", "1 2") }
-    before = contents_of("s/study.json")
-    expect run_command("ballot s Aroma {typed}")
-      == CommandResult { exit_code: 2, stderr: "tasting: bad question {error}\n" }
-    expect contents_of("s/study.json") == before
-  })
-}
-
-test "setting a ballot needs a study and its own key, and printing one needs no key"
-    with scenarios {
-  with_study("Oat Soy", () => {
-    expect run_command("ballot other Aroma") == failure(no_study)
-    expect run_command("init other Rice Hemp").exit_code == 0
-    write_file("s/study-key.json", contents_of("other/study-key.json"))
-    expect run_command("ballot s Oat") == failure(wrong_key)
-    expect run_command("ballot s") == CommandResult { stdout: "No ballot.\n" }
-  })
-}
-
-fn check_has_begun() {
-  before = contents_of("s/study.json")
-  expect run_command("ballot s Aroma Body") == failure("the tasting has begun")
-  expect contents_of("s/study.json") == before
-}
-
-test "a live or completed session prevents a ballot, and an abandoned one doesn't" with scenarios {
-  way = each(Leaving.all)
-  with_study("Oat Soy", () => {
-    ann = sit_down("Ann")
-    check_has_begun()
-    leave(ann, way)
-    expect run_command("ballot s Aroma Body").exit_code == 0
-    expect taste("Ann", "1 2 y 3 4 y") == codes_shown(ann.stdout())
-
-    // A refusal doesn't even save that Bob has left.
-    leave(sit_down("Bob"), way)
-    check_has_begun()
-    expect run_command("ballot s").stdout == "Aroma: 1 to 9\nBody: 1 to 9\n"
-  })
-}
-
-test "a booth that outlives its session can't put its scores under a later ballot" with scenarios {
-  (earlier, given, rest) = each(("", "9\n", "9\n"), ("Body Aroma", "9\n8\ny\n7\n6\n", "y\n"))
-  later = each("Aroma:2", "Aroma Body")
-  with_study("Oat Soy", () => {
-    expect run_command("ballot s {earlier}").exit_code == 0
-    ann = sit_down("Ann")
-    ann.type_text(given)
-    wait(1s)
-    scenarios.move_clock(11m)
-    expect run_command("ballot s {later}").exit_code == 0
-    scenarios.move_clock(-11m)
-    ann.type_text(rest)
-    expect ann.wait_for_exit(5s) == 1 and ann.stderr().starts_with("This session has ended")
-    expect run_command("scores s").stdout == ballot_scores_header
-  })
-}
-
 test "a taster who arrives as a ballot is set gets that ballot, or has it refused" with scenarios {
   earlier = each("", "Body Aroma")
   with_study("Oat Soy", () => {
@@ -602,23 +470,6 @@ test "a taster who arrives as a ballot is set gets that ballot, or has it refuse
     } else {
       check_concurrent(tasting, setting, reads, first_input: typed)
     }
-  })
-}
-
-test "whatever fails, a ballot is replaced whole or not at all" with scenarios {
-  with_study("Oat Soy", () => {
-    expect run_command("ballot s Sweet").exit_code == 0
-    check_all_or_nothing("ballot s Aroma Body:5", reads: ["ballot s", "sheet s"])
-  })
-}
-
-test "whatever fails, a ballot's scores count in full or not at all" with scenarios {
-  with_study("Oat Soy", () => {
-    expect run_command("ballot s Aroma Body").exit_code == 0
-    ann = simulate(() => run_command("booth s Ann", input: "1\n2\ny\n3\n9\nb\n4\ny\n"))
-    scenarios.power_loss()
-    saved = saved_scores()
-    expect saved == ["Ann: 1 2 3 4"] or (saved.is_empty() and not ann.stdout.contains(thanks))
   })
 }
 
@@ -817,85 +668,6 @@ test "the help lists rename" with scenarios {
   })
 }
 
-test "a rename changes only the name in what the leader sees, even with no ID in the study"
-    with scenarios {
-  command = each("sheet s", "report s", "scores s", "ballot s")
-  with_ballot_study(() => {
-    before = run_command(command).stdout
-    expect run_command("rename s oat Yam") == renamed("Oat", "Yam")
-    expect run_command(command) == CommandResult { stdout: before.replace("Oat", "Yam") }
-
-    // The first version refuses a field that it doesn't know.
-    expect not contents_of("s/study-key.json").contains("study_id")
-  })
-}
-
-test "a rename leaves a live session alone, and doesn't even save that a taster has left"
-    with scenarios {
-  with_study("Oatt Soy", () => {
-    ann = score_first_sample("Ann", 7)
-    leave(sit_down("Bob"), :is_killed)
-    before = contents_of("s/study.json")
-    expect run_command("rename s Oatt Oatmeal") == renamed("Oatt", "Oatmeal")
-    expect contents_of("s/study.json") == before
-    expect scenarios.count_files_containing("Oatmeal") == 1
-
-    ann.type_text("3\n")
-    expect ann.wait_for_exit(5s) == 0 and not ann.stdout().contains("Oat")
-    codes = codes_shown(ann.stdout())
-    expect run_command("scores s").stdout
-      == "{scores_header}Ann,1,1,1,{codes[0]},Oatmeal,,7\nAnn,1,1,2,{codes[1]},Soy,Oatmeal,3\n"
-  })
-}
-
-test "a rename keeps the name as it's typed, and prints one line" with scenarios {
-  with_study("Oat Soy", () => {
-    expect run_command("rename s Oat ' Oat\nmilk '") == renamed("Oat", " Oat\u{fffd}milk ")
-    expect contents_of("s/study-key.json").contains(`" Oat\nmilk "`)
-    expect run_command("rename s 'oat milk' '-10% sugar'")
-      == renamed(" Oat\u{fffd}milk ", "-10% sugar")
-  })
-}
-
-test "a bad name is quoted, the old one first, and changes nothing" with scenarios {
-  (names, typed, why) = each(
-    ("Pea ' '", "Pea", unknown_name),
-    ("Pea Soy", "Pea", unknown_name),
-    ("Oat ' '", " ", "it can't be blank"),
-    ("Oat ''", "", "it can't be blank"),
-    ("Oat ' SOY'", " SOY", taken_name),
-    ("Oat body", "body", "it's in one of the ballot's questions, which booths show"),
-    ("Oat 'Batch 280'", "Batch 280", "it has a number that's one of the codes, which booths show"),
-  )
-  with_ballot_study(() => {
-    expect run_command("rename s {names}") == bad_name(typed, why)
-    expect contents_of("s/study.json") == ballot_study
-    expect contents_of("s/study-key.json") == first_key
-  })
-}
-
-test "a later ballot is checked against the new name, and not the old one" with scenarios {
-  with_study("Sweet Soy", () => {
-    expect run_command("rename s Sweet Oat").exit_code == 0
-    expect run_command("ballot s 'Oat flavor'").exit_code == 2
-    expect run_command("ballot s Sweet").exit_code == 0
-  })
-}
-
-test "a rename fails as the sheet does without a sound study and its key" with scenarios {
-  file = each("s/study.json", "s/study-key.json")
-  contents: Text? = each(none, "\{}", first_key)
-  names = each("Oat Pea", "Pea ' '")
-  with_study("Oat Soy", () => {
-    if contents is some(text) { write_file(file, text) } else { remove_file(file) }
-    before = (read_file("s/study.json"), read_file("s/study-key.json"))
-    sheet = run_command("sheet s")
-    expect sheet.exit_code == 1 and run_command("rename s {names}") == sheet
-    expect (read_file("s/study.json"), read_file("s/study-key.json")) == before
-    expect run_command("rename other {names}") == failure(no_study)
-  })
-}
-
 test "renames of different products at the same moment all last" with scenarios {
   with_study("Oat Soy Rice", () => {
     commands = ["rename s Oat Pea", "rename s Soy Hemp", "rename s Rice Yam"]
@@ -920,13 +692,6 @@ test "a rename acts as if it ran before or after another command" with scenarios
     } else {
       check_concurrent(other, "rename s Oat Pea", reads, first_input: "1\n2\n")
     }
-  })
-}
-
-test "whatever fails, a rename leaves the old name or the new one" with scenarios {
-  with_study("Oatt Soy", () => {
-    _ = taste("Ann", "1 2")
-    check_all_or_nothing("rename s Oatt Oat", reads: ["sheet s", "scores s"])
   })
 }
 

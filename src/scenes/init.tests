@@ -16,6 +16,14 @@ test "init makes a study, and the sheet lists its orders" with scenarios {
   })
 }
 
+test "five products need ten orders, and a new study has no ballot" with scenarios {
+  with_machine(() => {
+    expect run_command("init s Oat Soy Rice Pea Hemp")
+      == CommandResult { stdout: "Created 10 serving orders. Aim for a multiple of 10 tasters.\n" }
+    expect run_command("ballot s") == CommandResult { stdout: "No ballot.\n" }
+  })
+}
+
 test "init draws fresh codes, and none is a number in a name" with scenarios {
   with_study("Oat Soy", () => {
     expect run_command("init t Oat Soy").exit_code == 0

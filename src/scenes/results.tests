@@ -2,8 +2,8 @@
 import server/scenarios { CommandResult, run_command }
 import ./helpers/booths { score_first_sample, taste }
 import ./helpers/commands { ballot_scores_header, scores_header }
-import ./helpers/machine { with_study }
-import ./helpers/saved_files { with_ballot_study }
+import ./helpers/machine { with_files, with_study }
+import ./helpers/saved_files { key_file, study_file, with_ballot_study }
 
 test "the scores have completed sessions only, with nothing from an earlier attempt"
     with scenarios {
@@ -92,6 +92,91 @@ test "the report counts only completed sessions in its scores and its balance" w
       Di          4  abandoned
 
       """
+  })
+}
+
+test "the report of a full round has no gaps, and lists nobody as unfinished" with scenarios {
+  saved = study_file(products: 2, tasters: [
+    `"ann":{"name":"Ann","order":0,"attempts":1,"session":0,"state":{"completed":[7,4]}}`,
+    `"bob":{"name":"Bob","order":1,"attempts":2,"session":1,"state":{"completed":[9,8]}}`,
+  ])
+  with_files(saved, key_file(["Oat", "Soy"]), () => {
+    report = """
+      Tasters: 2 completed, 0 live, 0 abandoned
+
+      Scores from 1 to 9, in completed sessions
+      Product  Scores  Mean
+      Oat           2  7.50
+      Soy           2  6.50
+
+      Orders
+      Order  Completed  Live  Abandoned  Short  Products
+      1              1     0          0      0  Oat, Soy
+      2              1     0          0      0  Soy, Oat
+
+      Times served in each position
+      Product  1  2
+      Oat      1  1
+      Soy      1  1
+
+      Times served straight after each product
+      Product  after Oat  after Soy
+      Oat              -          1
+      Soy              1          -
+
+      Imbalance that remains
+      Table         Fewest  Most  Gap
+      Positions          1     1    0
+      Predecessors       1     1    0
+
+      Balanced: every order has been completed equally often.
+
+      """
+    expect run_command("report s") == CommandResult { stdout: report }
+  })
+}
+
+test "the report takes a live session whose booth is gone for an abandoned one" with scenarios {
+  saved = study_file(products: 2, tasters: [
+    `"ann":{"name":"Ann","order":0,"attempts":1,"session":0,"state":{"live":"2027-01-07T09:00:00Z"}}`,
+  ])
+  with_files(saved, key_file(["Oat", "Soy"]), () => {
+    report = """
+      Tasters: 0 completed, 0 live, 1 abandoned
+
+      Scores from 1 to 9, in completed sessions
+      Product  Scores  Mean
+      Oat           0     -
+      Soy           0     -
+
+      Orders
+      Order  Completed  Live  Abandoned  Short  Products
+      1              0     0          1      0  Oat, Soy
+      2              0     0          0      0  Soy, Oat
+
+      Times served in each position
+      Product  1  2
+      Oat      0  0
+      Soy      0  0
+
+      Times served straight after each product
+      Product  after Oat  after Soy
+      Oat              -          0
+      Soy              0          -
+
+      Imbalance that remains
+      Table         Fewest  Most  Gap
+      Positions          0     0    0
+      Predecessors       0     0    0
+
+      Nobody has finished yet.
+
+      Unfinished
+      Taster  Order  Session
+      Ann         1  abandoned
+
+      """
+    expect run_command("report s") == CommandResult { stdout: report }
   })
 }
 

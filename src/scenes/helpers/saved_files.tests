@@ -26,7 +26,7 @@ pub fn with_ballot_study(scene: fn()) { with_files(ballot_study, first_key, scen
 const study_id = "c88f03df-a29f-4149-a5bf-cf6b3b3ec358"
 
 // A study of two or three products, as it has been saved since there were IDs. It has no ballot,
-// and each of its tasters has had one session.
+// and its tasters' sessions have to be numbered 0, 1 and so on.
 pub fn study_file(products: Int, tasters: [Str] = []) -> Text {
   codes = match products {
     2 => "[551,345],[415,600]"

@@ -2,9 +2,8 @@
 import json { Json }
 import random
 import time
-import unicode
 import ./design { ProductCount }
-import ./spelling
+import ./spelling { numbers_in }
 
 pub type TopScore = Int where it >= 2
 pub type IdleLimit = Duration where it >= 1s, "must be at least 1s"
@@ -118,14 +117,4 @@ fn deal(pool: [Int], rows: Size, width: Size) -> List<List<Int>> {
   for at in 0..rows { dealt.push(pool[at * width..(at + 1) * width]) }
 
   dealt
-}
-
-// Recipes are often known by a number, as in "Batch 317", and that number wouldn't be a blind code.
-pub fn numbers_in(name: Str) -> List<Int> {
-  var ascii = ""
-  for char in spelling.as_seen(name).chars {
-    if unicode.digit_value(char) is some(digit) { ascii.add_int(digit) } else { ascii.push(' ') }
-  }
-
-  ascii.words().filter_map(digits => digits.to_int())
 }

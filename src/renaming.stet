@@ -1,6 +1,6 @@
 // Corrects a product's name. A study knows its products only by their places in the list of names.
-import ./plan { Plan, numbers_in }
-import ./spelling { reading }
+import ./plan { Plan }
+import ./spelling { numbers_in, reading }
 
 pub table Flaw | message: Str {
   unknown      | "no product has that name"

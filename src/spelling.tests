@@ -47,3 +47,17 @@ test "two letters read the same exactly when they're one letter with the same ac
   expect (reading(first.text()) == reading(second.text())) == (first.letter == second.letter)
   expect mentions(first.text(), second.text()) == (first.letter == second.letter)
 }
+
+// Existing studies have their tasters under these keys.
+test saved_key {
+  " Ann  Lee "  => "ann  lee"
+  "Ann\u{200b}" => "ann\u{200b}"
+  "Işık"        => "işık"
+  "IŞIK"        => "işik"
+}
+
+test "of two tasters who read the same, the one under the typed ID's key is found, or else the first" {
+  saved: Map<Text, Text> = Map.of_pairs([("al b", "Al B"), ("al  b", "Al  B")])
+  (typed, key) = each(("AL  B", "al  b"), ("AL B", "al b"), ("Al   B", "al b"), ("Al C", "al c"))
+  expect key_in(saved, name => copy name, typed) == key
+}

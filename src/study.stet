@@ -1,7 +1,6 @@
 // Who holds which order, and how far they've got. These are the rules alone: the folder module
 // supplies the time and the locks.
 import json { Json }
-import unicode
 import ./plan { Ballot, Plan, are_all_different, has_no_repeats }
 import ./spelling { reading }
 
@@ -13,7 +12,7 @@ pub data Taster { name: Text, order: Size, attempts: Size, session: Size, state:
 
 pub type Study {
   pub readonly plan: Plan,
-  pub readonly tasters: Map<Text, Taster>,  // by unicode.name_key
+  pub readonly tasters: Map<Text, Taster>,  // by spelling.saved_key
   sessions_started: Size,                   // with the numbers that were skipped
 }
   // No two cups have the same code.
@@ -123,21 +122,15 @@ fn Study.least_covered_order(self) -> Size {
   counts.find_min_by(count => count) else panic("a design has orders")
 }
 
-// Returns the key of the taster with this ID, or else the one that they'd be saved under. The exact
-// spelling comes first, since an earlier version may have saved two IDs that read the same.
+// Returns the key of the taster with this ID, or else the one that they'd be saved under.
 fn Study.key_for(self, name: Str) -> Text {
   // Someone who's back is never taken for a new taster, or for one whose ID reads differently.
   claim @tasters.has(result)
     or every _, taster in @tasters { reading(taster.name) != reading(name) }
-  claim result == unicode.name_key(name)
+  claim result == spelling.saved_key(name)
     or (@tasters.get(result) is some(known) and reading(known.name) == reading(name))
 
-  key = unicode.name_key(name)
-  if @tasters.has(key) { return key }
-
-  known = @tasters.entry_list()
-  at = spelling.find(known.map(entry => copy entry.value.name), name) else return key
-  known[at].key
+  spelling.key_in(@tasters, taster => copy taster.name, name)
 }
 
 // Starts a session for a new taster, or for one whose last session was abandoned. Its number is the

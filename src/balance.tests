@@ -4,7 +4,7 @@ import ./helpers { study_of }
 fn balance_after(products: ProductCount, tasters: Int) -> Balance {
   var study = study_of(products)
   for number in 0..tasters {
-    ticket = study.arrive("{number}", Moment.epoch())
+    ticket = study.arrive("{number}", number, Moment.epoch())
     study.record(ticket, List.filled(products, 5), Moment.epoch())
   }
 

@@ -99,9 +99,7 @@ pub fn take_seat(path: Path, name: Str) -> Seat {
 
   place = open_study(path)
   change(place, (edit study, now) => {
-    // A backup that's put back has forgotten the later sessions, whose booths may still be running.
-    // If the numbers ran in sequence, they'd be given out again.
-    ticket = study.arrive(name, now, skipped: Size(Random.below(1_000_000_000)))
+    ticket = study.arrive(name, study.draw_session(), now)
 
     // This is locked before the session is saved, so that nobody finds it live and unlocked.
     Seat { plan: study.plan, ticket, lock: lock_session(place, ticket.session) }

@@ -1,5 +1,5 @@
-// Who holds which order, and how far they've got. These are the rules alone: the folder module
-// supplies the time and the locks.
+// Who holds which order, and how far they've got. These are the rules alone: the callers supply
+// the time and the locks.
 import json { Json }
 import ./plan { Ballot, Plan, are_all_different, has_no_repeats }
 import ./spelling { reading }
@@ -13,13 +13,13 @@ pub data Taster { name: Text, order: Size, attempts: Size, session: Size, state:
 pub type Study {
   pub readonly plan: Plan,
   pub readonly tasters: Map<Text, Taster>,  // by spelling.saved_key
-  sessions_started: Size,                   // with the numbers that were skipped
+  first_free_session: Size,                 // see `draw_session`
 }
   // No two cups have the same code.
   claim are_all_different(@plan.codes)
   claim @plan.idle_limit >= 1s
   claim every _, taster in @tasters { taster.order < @plan.codes.size }
-  claim every _, taster in @tasters { taster.session < @sessions_started }
+  claim every _, taster in @tasters { taster.session < @first_free_session }
   claim every _, taster in @tasters {
     if taster.state is :completed(scores) {
       scores.size == @plan.products * @plan.question_count() and @plan.are_in_scale(scores)
@@ -35,7 +35,10 @@ pub type Study {
   // An abandoned session stays abandoned. Its taster can only go on in a new one.
   claim every method { revives_nothing(old @tasters, @tasters) }
 
-pub Study is Json { is_saved = true }
+pub Study is Json {
+  is_saved = true
+  first_free_session as "sessions_started"  // Existing studies and older builds have this name.
+}
 
 // What a saved study may be replaced by.
 pub spec fn carries_on(was: Study, now: Study) -> Bool {
@@ -86,7 +89,7 @@ pub fn Study.new(take plan: Plan) -> Study {
   require are_all_different(plan.codes)
   proved require has_no_repeats(plan.codes), plan.idle_limit >= 1s
 
-  Study { plan, tasters: Map(), sessions_started: 0 }
+  Study { plan, tasters: Map(), first_free_session: 0 }
 }
 
 pub data TastingHasBegun {}
@@ -133,9 +136,21 @@ fn Study.key_for(self, name: Str) -> Text {
   spelling.key_in(@tasters, taster => copy taster.name, name)
 }
 
-// Starts a session for a new taster, or for one whose last session was abandoned. Its number is the
-// next one after `skipped` more.
-pub fn Study.arrive(edit self, name: Str, now: Moment, skipped: Size = 0) -> Ticket {
+const session_choices = 1_000_000_000
+
+// Picks the number for a new session. Numbers rise, but by a random step and not by one, so they
+// don't count the sessions. That's because a backup that's put back has forgotten the later
+// sessions, whose booths may still be running. In sequence, their numbers would be given out again.
+// This way, the chance that a new session gets a given one is at most one in `session_choices`.
+pub fn Study.draw_session(self) -> Size {
+  claim result >= @first_free_session
+
+  @first_free_session + Size(Random.below(session_choices))
+}
+
+// Starts a session for a new taster, or for one whose last session was abandoned.
+pub fn Study.arrive(edit self, name: Str, session: Size, now: Moment) -> Ticket {
+  proved require session >= @first_free_session
   spec id = (old self).key_for(name)
   spec was = old @tasters
   claim fails == (was.get(id) is some(known) and known.state is not :abandoned)
@@ -174,7 +189,6 @@ pub fn Study.arrive(edit self, name: Str, now: Moment, skipped: Size = 0) -> Tic
   claim every other: Text { other == id or @tasters.get(other) == was.get(other) }
 
   key = @key_for(name)
-  session = @sessions_started + skipped
   taster = match @tasters.get(key) {
     none => Taster { name, order: @least_covered_order(), attempts: 1, session, state: :live(now) }
     some(known) => match known.state {
@@ -191,7 +205,7 @@ pub fn Study.arrive(edit self, name: Str, now: Moment, skipped: Size = 0) -> Tic
     is_returning: taster.attempts > 1,
   }
 
-  @sessions_started = session + 1
+  @first_free_session = session + 1
   @tasters[key] = taster
   ticket
 }

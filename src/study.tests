@@ -2,10 +2,13 @@ import ./helpers { aroma_and_body, study_of }
 
 const noon = Moment.from_seconds(1_800_000_000)
 
+// Has a taster arrive at noon. These tests number their sessions 0, 1 and so on.
+fn Study.seat(edit self, name: Str) -> Ticket { @arrive(name, @first_free_session, noon) }
+
 // Has each taster arrive, and returns their first codes.
 fn Study.welcome(edit self, names: [Str]) -> List<Int> {
   var codes = List<Int>()
-  for name in names { codes.push(@arrive(name, noon).codes[0]) }
+  for name in names { codes.push(@seat(name).codes[0]) }
   codes
 }
 
@@ -33,10 +36,10 @@ test "a session is abandoned at the idle limit, though its booth is running" {
 
 test "a returning taster keeps their codes, even if their order has been refilled" {
   var study = study_of(4)
-  first = study.arrive("Zoë", noon)
+  first = study.seat("Zoë")
   study.release_absent(Set(), noon)
   expect study.welcome(["b"]) == [101]
-  expect study.arrive(" ZOE\u{308} ", noon) == Ticket { ..first, session: 2, is_returning: true }
+  expect study.seat(" ZOE\u{308} ") == Ticket { ..first, session: 2, is_returning: true }
 }
 
 // None of these shows on a screen, and any run of the second kind shows as one gap.
@@ -64,26 +67,26 @@ fn disguise(name: Str, picks: [u8?]) -> Text {
 
 test "two IDs are one taster's exactly when they read the same" (first: [u8?; 9], later: [u8?; 9]) {
   var study = study_of(4)
-  seated = study.arrive(disguise("Zoë Lee", first), noon)
+  seated = study.seat(disguise("Zoë Lee", first))
   for other in ["Zoe Lee", "ZoëLee", "Zoë Le"] {
-    expect not study.arrive(disguise(other, later), noon).is_returning
+    expect not study.seat(disguise(other, later)).is_returning
   }
 
   again = disguise("ZOE\u{308} lee ", later)
-  expect study.arrive(again, noon) fails :at_another_booth
+  expect study.seat(again) fails :at_another_booth
   study.release_absent(Set(), noon)
-  expect study.arrive(again, noon) == Ticket { ..seated, session: 4, is_returning: true }
+  expect study.seat(again) == Ticket { ..seated, session: 4, is_returning: true }
 }
 
 test "a taster can't be at two booths" {
   var study = study_of(2)
   _ = study.welcome(["a"])
-  expect study.arrive("A", noon) fails :at_another_booth
+  expect study.seat("A") fails :at_another_booth
 }
 
 test "the last score completes a session, which then counts for good" {
   var study = study_of(2)
-  ticket = study.arrive("a", noon)
+  ticket = study.seat("a")
   study.record(ticket, [7], noon)
   expect study.tasters["a"].state == :live(noon)
   for _ in 0..2 { study.record(ticket, [7, 3], noon) }
@@ -91,13 +94,13 @@ test "the last score completes a session, which then counts for good" {
 
   study.release_absent(Set(), noon + 24h)
   expect study.tasters["a"].state == :completed([7, 3])
-  expect study.arrive("a", noon) fails :already_finished
+  expect study.seat("a") fails :already_finished
   expect study.welcome(["b", "c"]) == [201, 101]
 }
 
 test "each score restarts the idle limit" {
   var study = study_of(2)
-  ticket = study.arrive("a", noon)
+  ticket = study.seat("a")
   study.record(ticket, [7], noon + 9m)
   study.release_absent(Set.of([0]), noon + 18m)
   expect study.live_sessions() == [0]
@@ -105,11 +108,11 @@ test "each score restarts the idle limit" {
 
 test "an abandoned session can't be completed, even once its taster is back" {
   var study = study_of(2)
-  stale = study.arrive("a", noon)
+  stale = study.seat("a")
   study.release_absent(Set(), noon)
   expect study.record(stale, [1, 1], noon) fails :session_ended
 
-  fresh = study.arrive("a", noon)
+  fresh = study.seat("a")
   expect study.record(stale, [1, 1], noon) fails :session_ended
   study.record(fresh, [8, 9], noon)
   expect study.tasters["a"].state == :completed([8, 9])
@@ -119,9 +122,9 @@ test "scores for other codes are refused, even if a restored backup reuses a ses
   var study = study_of(2)
   _ = study.welcome(["bob"])
   var restored = copy study
-  stale = study.arrive("ann", noon)
+  stale = study.seat("ann")
   restored.release_absent(Set(), noon)
-  fresh = restored.arrive("ann", noon)
+  fresh = restored.seat("ann")
   expect fresh.session == stale.session
   expect restored.record(stale, [9, 1], noon) fails :session_ended
   restored.record(fresh, [2, 8], noon)
@@ -129,20 +132,20 @@ test "scores for other codes are refused, even if a restored backup reuses a ses
 
 test "a ballot can be set for as long as every session is abandoned" {
   var study = study_of(2)
-  first = study.arrive("a", noon)
+  first = study.seat("a")
   expect study.set_ballot(aroma_and_body()) fails TastingHasBegun {}
   expect study.plan == study_of(2).plan
 
   study.release_absent(Set(), noon)
   study.set_ballot(aroma_and_body())
   expect study.plan == Plan { ..study_of(2).plan, ballot: aroma_and_body() }
-  expect study.arrive("a", noon) == Ticket { ..first, session: 1, is_returning: true }
+  expect study.seat("a") == Ticket { ..first, session: 1, is_returning: true }
 }
 
 test "with a ballot, a session takes a score for each question, and then the ballot is fixed" {
   var study = study_of(2)
   study.set_ballot(aroma_and_body())
-  ticket = study.arrive("a", noon)
+  ticket = study.seat("a")
   study.record(ticket, [20, 5], noon)
   expect study.tasters["a"].state == :live(noon)
   study.record(ticket, [20, 5, 11, 1], noon)

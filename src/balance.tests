@@ -5,7 +5,7 @@ fn balance_after(products: ProductCount, tasters: Int) -> Balance {
   var study = study_of(products)
   for number in 0..tasters {
     ticket = study.arrive("{number}", number, Moment.epoch())
-    study.record(ticket, List.filled(products, 5), Moment.epoch())
+    study.record(ticket, :finished(List.filled(products, 5)), Moment.epoch())
   }
 
   tally(products, results.ratings(study))

@@ -6,7 +6,7 @@ import unicode
 import ./folder { Seat }
 import ./plan { Ballot, Question, TopScore, fits_ballot }
 import ./spelling
-import ./study
+import ./study { Update }
 
 pub type TasterId = Text where is_taster_id(it), "can't be blank or have control characters"
 
@@ -44,13 +44,15 @@ pub fn run(path: Path, taster: TasterId?) -> u8 {
 fn serve(path: Path, taster: TasterId?) {
   // A taster is only told that their scores are saved once a full set of them has been.
   claim before confirm_saved {
-    any record_patiently(_, seat, scores) returned _ { scores.size == seat.plan.score_count() }
+    any record_patiently(_, seat, update) returned _ {
+      update is :finished(scores) and scores.size == seat.plan.score_count()
+    }
   }
 
   // With a ballot, scores are only sent to the study straight after a y.
-  claim before record_patiently(_, seat, scores) {
+  claim before record_patiently(_, seat, update) {
     seat.plan.ballot is none
-      or scores.is_empty()
+      or update is :still_here
       or (last ask returned answer and answer is "y" | "Y")
   }
 
@@ -63,9 +65,10 @@ fn serve(path: Path, taster: TasterId?) {
     invariant scores.size == position * seat.plan.question_count()
 
     scores.append(score_sample(path, edit seat, position))
-    record_patiently(path, edit seat, scores)
+    if position + 1 < seat.ticket.codes.size { record_patiently(path, edit seat, :still_here) }
   }
 
+  record_patiently(path, edit seat, :finished(scores))
   confirm_saved()
 }
 
@@ -73,17 +76,17 @@ fn confirm_saved() { io.write_stdout("\nYour scores are saved. Thank you!\n") }
 
 // A failing disk or an outage shouldn't cost a taster their sitting, so this tries for as long as
 // the session could still be live. It tries often, since an outage may end just short of that.
-fn record_patiently(path: Path, edit seat: Seat, scores: [Int]) {
+fn record_patiently(path: Path, edit seat: Seat, update: Update) {
   claim if succeeds {
     any folder.record(_, seated, given) returned _ {
-      seated.plan == old seat.plan and seated.ticket == old seat.ticket and given == scores
+      seated.plan == old seat.plan and seated.ticket == old seat.ticket and given == update
     }
   }
 
   deadline = Clock.monotonic() + seat.plan.idle_limit
   var has_warned = false
   loop {
-    folder.record(path, edit seat, scores) catch failure {
+    folder.record(path, edit seat, update) catch failure {
       reason: Text = match failure {
         io.Error(error) => "{error.reason}"
         folder.Problem(problem) if problem is :no_study | :damaged_study => problem.message
@@ -181,8 +184,7 @@ fn fill_in(path: Path, edit seat: Seat, ballot: Ballot) -> List<Int> {
       :kept => return draft
     }
 
-    // This only shows that the taster is still here, since the score may yet be taken back.
-    record_patiently(path, edit seat, [])
+    record_patiently(path, edit seat, :still_here)
   }
 }
 

@@ -11,7 +11,7 @@ import file_details
 import io
 import json { Json }
 import ./plan { Ballot, Plan }
-import ./study { Refusal, Study, Ticket }
+import ./study { Refusal, Study, Ticket, Update }
 
 // A turn takes milliseconds, so a wait this long means that its holder is stuck.
 const lock_wait = 30s
@@ -106,11 +106,11 @@ pub fn take_seat(path: Path, name: Str) -> Seat {
   })
 }
 
-pub fn record(path: Path, edit seat: Seat, scores: [Int]) {
+pub fn record(path: Path, edit seat: Seat, update: Update) {
   claim seat.plan == old seat.plan and seat.ticket == old seat.ticket
 
-  // A full set of scores is saved as this taster's, in the study that they sat down to.
-  claim if succeeds and scores.size == seat.plan.score_count() {
+  // A finished session's scores are saved as this taster's, in the study that they sat down to.
+  claim if succeeds and update is :finished(scores) {
     any save(_, saved) returned _ {
       saved.plan == seat.plan and saved.tasters.get(seat.ticket.key)?.state == :completed(scores)
     }
@@ -123,19 +123,19 @@ pub fn record(path: Path, edit seat: Seat, scores: [Int]) {
   }
 
   place = open_study(path)
-  save_scores(place, seat, scores) catch Refusal.session_ended {
+  save_update(place, seat, update) catch Refusal.session_ended {
     // If the folder has come back as a copy, it may only be that nobody holds the session's file,
     // or that it has yet to be copied.
     if is_running(place, seat.ticket.session) { fail Refusal.session_ended }
     seat.lock = lock_session(place, seat.ticket.session)
-    save_scores(place, seat, scores)
+    save_update(place, seat, update)
   }
 
-  // The folder may have been given up for a copy meanwhile, and that wouldn't have these scores.
+  // The folder may have been given up for a copy meanwhile, and that wouldn't have this update.
   if not is_in_place(place) { fail Problem.no_study }
 }
 
-fn save_scores(place: Place, seat: Seat, scores: [Int]) {
+fn save_update(place: Place, seat: Seat, update: Update) {
   change(place, (edit study, now) => {
     if study.plan != Plan { ..seat.plan, ballot: study.plan.ballot } { fail Problem.replaced_study }
 
@@ -143,7 +143,7 @@ fn save_scores(place: Place, seat: Seat, scores: [Int]) {
     if study.plan.ballot != seat.plan.ballot { fail Refusal.session_ended }
 
     // allow(slow-guard): a session has a handful of scores, and the save costs far more.
-    study.record(seat.ticket, scores, now)
+    study.record(seat.ticket, update, now)
   })
 }
 

@@ -79,6 +79,10 @@ spec fn revives_nothing(was: Map<Text, Taster>, now: Map<Text, Taster>) -> Bool 
 // What a booth holds during a session. No two sessions have the same number.
 pub data Ticket { key: Text, session: Size, codes: List<Int>, is_returning: Bool }
 
+// What a booth tells the study during a session. No score is sent until the taster has kept them
+// all.
+pub type Update = still_here | finished(scores: List<Int>)
+
 pub table Refusal  | message: Str {
   already_finished | "You've already finished this tasting. Thank you."
   at_another_booth | "That ID is in use at another booth."
@@ -242,10 +246,13 @@ pub fn Study.release_absent(edit self, running: Set<Size>, now: Moment) {
   }
 }
 
-// Takes all the scores that a session has kept. A full set completes it, and fewer only show that
-// the taster is still there. It can be repeated, since a save that failed may have taken effect.
-pub fn Study.record(edit self, ticket: Ticket, scores: [Int], now: Moment) {
-  require scores.size <= @plan.score_count(), @plan.are_in_scale(scores)
+// Restarts a session's idle limit, or completes it. It can be repeated, since a save that failed
+// may have taken effect.
+pub fn Study.record(edit self, ticket: Ticket, update: Update, now: Moment) {
+  require if update is :finished(scores) {
+    scores.size == @plan.score_count() and @plan.are_in_scale(scores)
+  }
+
   spec was = old @tasters
   claim if was.get(ticket.key) is some(taster)
       and taster.session == ticket.session
@@ -254,7 +261,7 @@ pub fn Study.record(edit self, ticket: Ticket, scores: [Int], now: Moment) {
     succeeds
       and @tasters.get(ticket.key) == Taster {
         ..taster,
-        state: if scores.size == @plan.score_count() { :completed(scores) } else { :live(now) },
+        state: if update is :finished(scores) { :completed(scores) } else { :live(now) },
       }
   } else {
     identical(self, old self)
@@ -265,9 +272,10 @@ pub fn Study.record(edit self, ticket: Ticket, scores: [Int], now: Moment) {
     == (was.get(ticket.key) is some(taster)
       and taster.session == ticket.session
       and @plan.codes[taster.order] == ticket.codes
-      and (taster.state is :live(_) or taster.state == :completed(scores)))
+      and (taster.state is :live(_)
+        or (update is :finished(scores) and taster.state == :completed(scores))))
 
-  claim if succeeds and scores.size == @plan.score_count() {
+  claim if succeeds and update is :finished(scores) {
     @tasters.has(ticket.key) and @tasters[ticket.key].state == :completed(scores)
   }
 
@@ -279,12 +287,11 @@ pub fn Study.record(edit self, ticket: Ticket, scores: [Int], now: Moment) {
   }
 
   match taster.state {
-    :live(_) => taster.state = if scores.size == @plan.score_count() {
-      :completed(scores)
-    } else {
-      :live(now)
+    :live(_) => taster.state = match update {
+      :still_here => :live(now)
+      :finished(scores) => :completed(scores)
     }
-    :completed(saved) => if saved != scores { fail Refusal.already_finished }
+    :completed(saved) => if update != :finished(saved) { fail Refusal.already_finished }
     :abandoned => fail Refusal.session_ended
   }
 }

@@ -87,10 +87,11 @@ test "a taster can't be at two booths" {
 test "the last score completes a session, which then counts for good" {
   var study = study_of(2)
   ticket = study.seat("a")
-  study.record(ticket, [7], noon)
+  study.record(ticket, :still_here, noon)
   expect study.tasters["a"].state == :live(noon)
-  for _ in 0..2 { study.record(ticket, [7, 3], noon) }
-  expect study.record(ticket, [1, 1], noon) fails :already_finished
+  for _ in 0..2 { study.record(ticket, :finished([7, 3]), noon) }
+  expect study.record(ticket, :finished([1, 1]), noon) fails :already_finished
+  expect study.record(ticket, :still_here, noon) fails :already_finished
 
   study.release_absent(Set(), noon + 24h)
   expect study.tasters["a"].state == :completed([7, 3])
@@ -101,7 +102,7 @@ test "the last score completes a session, which then counts for good" {
 test "each score restarts the idle limit" {
   var study = study_of(2)
   ticket = study.seat("a")
-  study.record(ticket, [7], noon + 9m)
+  study.record(ticket, :still_here, noon + 9m)
   study.release_absent(Set.of([0]), noon + 18m)
   expect study.live_sessions() == [0]
 }
@@ -110,11 +111,11 @@ test "an abandoned session can't be completed, even once its taster is back" {
   var study = study_of(2)
   stale = study.seat("a")
   study.release_absent(Set(), noon)
-  expect study.record(stale, [1, 1], noon) fails :session_ended
+  expect study.record(stale, :finished([1, 1]), noon) fails :session_ended
 
   fresh = study.seat("a")
-  expect study.record(stale, [1, 1], noon) fails :session_ended
-  study.record(fresh, [8, 9], noon)
+  expect study.record(stale, :finished([1, 1]), noon) fails :session_ended
+  study.record(fresh, :finished([8, 9]), noon)
   expect study.tasters["a"].state == :completed([8, 9])
 }
 
@@ -126,8 +127,8 @@ test "scores for other codes are refused, even if a restored backup reuses a ses
   restored.release_absent(Set(), noon)
   fresh = restored.seat("ann")
   expect fresh.session == stale.session
-  expect restored.record(stale, [9, 1], noon) fails :session_ended
-  restored.record(fresh, [2, 8], noon)
+  expect restored.record(stale, :finished([9, 1]), noon) fails :session_ended
+  restored.record(fresh, :finished([2, 8]), noon)
 }
 
 test "a ballot can be set for as long as every session is abandoned" {
@@ -146,9 +147,9 @@ test "with a ballot, a session takes a score for each question, and then the bal
   var study = study_of(2)
   study.set_ballot(aroma_and_body())
   ticket = study.seat("a")
-  study.record(ticket, [20, 5], noon)
+  study.record(ticket, :still_here, noon)
   expect study.tasters["a"].state == :live(noon)
-  study.record(ticket, [20, 5, 11, 1], noon)
+  study.record(ticket, :finished([20, 5, 11, 1]), noon)
   expect study.tasters["a"].state == :completed([20, 5, 11, 1])
   expect study.set_ballot(aroma_and_body()) fails TastingHasBegun {}
 }

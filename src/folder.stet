@@ -31,52 +31,57 @@ Key is Json { is_saved = true }
 // The study and its locks are reached through the open folder. If that's moved in the middle of a
 // turn, the turn still sees one study, and doesn't save it in whatever has taken the folder's
 // place.
-type Place { path: Path, folder: io.Folder }
+pub type Place { path: Path, folder: io.Folder }
 
-fn open_study(path: Path) -> Place {
+pub fn open_study(path: Path) -> Place {
   folder = io.Folder.open_to_edit(path) catch io.Error { reason: :missing | :not_folder, .. } {
     fail Problem.no_study
   }
 
-  if not has_study(folder) { fail Problem.no_study }
-  Place { path, folder }
+  place = Place { path, folder }
+  if not place.has_study() { fail Problem.no_study }
+  place
+}
+
+// Opens the folder for a new study.
+fn open_or_make(path: Path) -> Place {
+  io.make_folders(path)
+  Place { path, folder: io.Folder.open_to_edit(path) }
 }
 
 // Saving study.json comes last, so a run that's cut short leaves no study, and can be repeated.
 pub fn create(path: Path, study: Study, names: [Text]) {
-  io.make_folders(path)
-  place = Place { path, folder: io.Folder.open_to_edit(path) }
-  _lock = lock_to_write(place)
-  if has_study(place.folder) { fail Problem.has_study }
-  save_key(path, Key { study_id: study.plan.id, products: names })
-  save(place, study)
+  place = open_or_make(path)
+  in_turn_to_write(place, () => {
+    if place.has_study() { fail Problem.has_study }
+    save_key(place, Key { study_id: study.plan.id, products: names })
+    save(place, study)
+  })
 }
 
-pub fn read_study(path: Path) -> Study {
-  place = open_study(path)
-  _lock = lock_to_read(place)
-  load_as_of(place, Clock.now())
+pub fn read_study(place: Place) -> Study {
+  in_turn_to_read(place, () => load_as_of(place, Clock.now()))
 }
 
 // The ballot is made under the lock, so that it's checked against the study that it's saved in.
-pub fn set_ballot<E>(path: Path, make: fn(Study) -> Ballot fails E) -> Ballot {
-  change(open_study(path), (edit study, _) => {
+pub fn set_ballot<E>(place: Place, make: fn(Study) -> Ballot fails E) -> Ballot {
+  change(place, (edit study, _) => {
     ballot = make(study)
     study.set_ballot(ballot)
     ballot
   })
 }
 
-// This holds the study's lock, so it takes turns with other renames and with setting a ballot. Only
-// the key is saved, which no booth reads.
-pub fn change_names<R: Owned, E>(path: Path, apply: fn(edit List<Text>, Plan) -> R fails E) -> R {
-  place = open_study(path)
-  _lock = lock_to_write(place)
-  study = load_as_of(place, Clock.now())
-  var names = read_names(path, study)
-  outcome = apply(edit names, study.plan)
-  save_key(path, Key { study_id: study.plan.id, products: names })
-  outcome
+// This takes turns with other renames and with setting a ballot. Only the key is saved, which no
+// booth reads.
+pub fn change_names<R: Owned, E>(place: Place, apply: fn(edit List<Text>, Plan) -> R fails E) -> R {
+  in_turn_to_write(place, () => {
+    study = load_as_of(place, Clock.now())
+    var names = read_names(place, study)
+    outcome = apply(edit names, study.plan)
+    save_key(place, Key { study_id: study.plan.id, products: names })
+    outcome
+  })
 }
 
 // A booth's place in the study. Dropping it abandons the session, unless that's been completed.
@@ -147,17 +152,18 @@ fn save_update(place: Place, seat: Seat, update: Update) {
   })
 }
 
-// Every change goes through here, one process at a time, so each sees all that came before it.
+// Loads the study, changes it and saves it, all in one turn. Nothing is saved if `apply` fails.
 fn change<R: Owned, E>(place: Place, apply: fn(edit Study, Moment) -> R fails E) -> R {
-  _lock = lock_to_write(place)
-  now = Clock.now()
-  var study = load_as_of(place, now)
-  outcome = apply(edit study, now)
-  save(place, study)
-  outcome
+  in_turn_to_write(place, () => {
+    now = Clock.now()
+    var study = load_as_of(place, now)
+    outcome = apply(edit study, now)
+    save(place, study)
+    outcome
+  })
 }
 
-pub fn read_names(folder: Path, study: Study) -> List<Text> {
+pub fn read_names(place: Place, study: Study) -> List<Text> {
   claim if succeeds { result.size == study.plan.products }
 
   // The names are those of a key that was made for this study.
@@ -165,7 +171,7 @@ pub fn read_names(folder: Path, study: Study) -> List<Text> {
     any load_key(_) returned key { key.study_id == study.plan.id and key.products == result }
   }
 
-  key = load_key(folder)
+  key = load_key(place)
   if key.study_id != study.plan.id or key.products.size != study.plan.products {
     fail Problem.damaged_key
   }
@@ -173,20 +179,37 @@ pub fn read_names(folder: Path, study: Study) -> List<Text> {
   key.products
 }
 
-fn load_key(folder: Path) -> Key {
-  saved = io.read("{folder}/study-key.json")
+// Unlike the other files, the key is reached by its path. That's what `io.save_private` takes,
+// which makes a file private whatever its mode was, and an open folder has no such call.
+fn key_path(place: Place) -> Path { "{place.path}/study-key.json" }
+
+fn load_key(place: Place) -> Key {
+  saved = io.read(key_path(place))
   json.decode_saved<Key>(saved) catch _ { fail Problem.damaged_key }
 }
 
-fn save_key(folder: Path, key: Key) {
-  io.save_private("{folder}/study-key.json", json.pretty(json.encode(key)))
+fn save_key(place: Place, key: Key) {
+  io.save_private(key_path(place), json.pretty(json.encode(key)))
+}
+
+// The study and the key are only ever saved in here, one process at a time, so each change sees all
+// that came before it.
+fn in_turn_to_write<R: Owned, E>(place: Place, work: fn() -> R fails E) -> R {
+  _locks = lock_to_write(place)
+  work()
+}
+
+// Readers can share a turn.
+fn in_turn_to_read<R: Owned, E>(place: Place, work: fn() -> R fails E) -> R {
+  _locks = lock_to_read(place)
+  work()
 }
 
 // It takes two locks to keep the others out. On a network disk, a folder's lock may only hold on
 // one machine. A file's holds on all of them, but only until somebody removes the file.
-type Turn { _file: io.File, _folder: io.Lock? }
+type Locks { _file: io.File, _folder: io.Lock? }
 
-fn lock_to_write(place: Place) -> Turn {
+fn lock_to_write(place: Place) -> Locks {
   deadline = Clock.monotonic() + lock_wait
 
   // The file has the usual permissions, unlike io.lock's, so booths can run as different users.
@@ -197,17 +220,17 @@ fn lock_to_write(place: Place) -> Turn {
   // The last holder may have died between its rename and its sync. Without this, an answer such as
   // "you've already finished" could be undone by a power cut.
   place.folder.sync()
-  Turn { _file: file, _folder: whole }
+  Locks { _file: file, _folder: whole }
 }
 
 // This works in a read-only folder too. A reader can't undo a save, so the file's lock is enough.
-fn lock_to_read(place: Place) -> Turn {
+fn lock_to_read(place: Place) -> Locks {
   file = place.folder.open(place.resolve("study.lock")) catch io.Error { reason: :missing, .. } {
     return lock_to_write(place)
   }
 
   file.lock(lock_wait, shared: true)
-  Turn { _file: file, _folder: none }
+  Locks { _file: file, _folder: none }
 }
 
 fn is_in_place(place: Place) -> Bool {
@@ -215,7 +238,7 @@ fn is_in_place(place: Place) -> Bool {
   io.stat(place.path) is some(there) and there.is_same_file(opened)
 }
 
-fn has_study(folder: io.Folder) -> Bool { folder.exists("study.json") }
+fn Place.has_study(self) -> Bool { @folder.exists("study.json") }
 
 // An open folder follows no link, and any name in it may be one to somewhere else in there.
 fn Place.resolve(self, name: Str) -> Text {

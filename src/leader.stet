@@ -43,15 +43,16 @@ pub fn set_ballot(path: Path, typed: [Text]) {
     }
   }
 
-  saved = folder.set_ballot(path, study => {
-    ballot.parse(typed, study.plan.top_score, folder.read_names(path, study))
+  place = folder.open_study(path)
+  saved = folder.set_ballot(place, study => {
+    ballot.parse(typed, study.plan.top_score, folder.read_names(place, study))
   })
 
   io.write_stdout(ballot_text(saved))
 }
 
 pub fn print_ballot(path: Path) {
-  io.write_stdout(ballot_text(folder.read_study(path).plan.ballot))
+  io.write_stdout(ballot_text(folder.read_study(folder.open_study(path)).plan.ballot))
 }
 
 fn ballot_text(present: Ballot?) -> Text {
@@ -72,7 +73,7 @@ pub fn rename(path: Path, old_name: Str, new_name: Str) {
     }
   }
 
-  was = folder.change_names(path, (edit names, study_plan) => {
+  was = folder.change_names(folder.open_study(path), (edit names, study_plan) => {
     renaming.rename(edit names, study_plan, old_name, new_name)
   })
 
@@ -82,8 +83,7 @@ pub fn rename(path: Path, old_name: Str, new_name: Str) {
 
 // Prints what to put in each cup, for the kitchen.
 pub fn print_sheet(path: Path) {
-  study = folder.read_study(path)
-  names = folder.read_names(path, study)
+  (study, names) = read_with_names(path)
   var rows: List<List<Text>> = [["Order", "Position", "Code", "Product"]]
   for order, codes in study.plan.codes {
     for position, product in design.serving_order(study.plan.products, order) {
@@ -95,12 +95,18 @@ pub fn print_sheet(path: Path) {
 }
 
 pub fn print_scores(path: Path) {
-  study = folder.read_study(path)
-  names = folder.read_names(path, study)
+  (study, names) = read_with_names(path)
   io.write_stdout(results.to_csv(results.ratings(study), names, study.plan.ballot))
 }
 
 pub fn print_report(path: Path) {
-  study = folder.read_study(path)
-  io.write_stdout(report.render(study, folder.read_names(path, study)))
+  (study, names) = read_with_names(path)
+  io.write_stdout(report.render(study, names))
+}
+
+fn read_with_names(path: Path) -> (Study, List<Text>) {
+  place = folder.open_study(path)
+  study = folder.read_study(place)
+  names = folder.read_names(place, study)
+  (study, names)
 }

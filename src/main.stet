@@ -16,7 +16,7 @@ import ./study { TastingHasBegun, carries_on }
 // folder that has no study gets a fresh one.
 claim before folder.save(_, now) {
   (last folder.load_as_of returned was and carries_on(was, now))
-    or last folder.has_study returned false
+    or last folder.Place.has_study returned false
 }
 
 // A study's key is only replaced by one that corrects a name in the key that was loaded.
@@ -25,7 +25,7 @@ claim before folder.save_key(_, now) {
       and last folder.load_as_of returned study
       and now.study_id == was.study_id
       and is_fair_change(was.products, now.products, study.plan))
-    or last folder.has_study returned false
+    or last folder.Place.has_study returned false
 }
 
 // Those are the only ways to change a study. The rest of these make or open the folder and the
@@ -42,10 +42,14 @@ claim never uses files except [
   io.Folder.open_to_edit,
 ]
 
+// Both are only saved in a turn to write.
+claim before folder.save inside folder.in_turn_to_write { folder.lock_to_write returned _ }
+claim before folder.save_key inside folder.in_turn_to_write { folder.lock_to_write returned _ }
+
 // A study is loaded as of the clock's time, which is read after any wait for the lock.
 claim before folder.load_as_of(_, now) { last Clock.now returned now }
 
-claim before Clock.now inside folder.change, folder.change_names, folder.read_study {
+claim before Clock.now inside folder.in_turn_to_write, folder.in_turn_to_read {
   folder.lock_to_write returned _ or folder.lock_to_read returned _
 }
 

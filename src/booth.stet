@@ -3,7 +3,9 @@ import io
 import system
 import tasks
 import unicode
-import ./folder { Seat }
+import ./folder/key_file
+import ./folder/place { Problem }
+import ./folder/seats { Seat }
 import ./plan { Ballot, Question, TopScore, fits_ballot }
 import ./spelling
 import ./study { Update }
@@ -21,13 +23,13 @@ table Departure | message: Str {
 
 // Returns the exit code, which is 0 only if the session was completed and saved.
 pub fn run(path: Path, taster: TasterId?) -> u8 {
-  claim never uses folder.load_key
+  claim never uses key_file.load_key
 
   serve(path, taster) catch failure {
     message: Text = match failure {
       Departure(departure) => "\n{departure.message}"  // The prompt's line is still open.
       study.Refusal(refusal) => refusal.message
-      folder.Problem(problem) => "Please call the panel leader: {problem.message}."
+      Problem(problem) => "Please call the panel leader: {problem.message}."
       // This leaves out the path, since a folder may be named after its products.
       io.Error(error) => "Please call the panel leader: {error.reason}."
     }
@@ -57,7 +59,7 @@ fn serve(path: Path, taster: TasterId?) {
   }
 
   name = taster else ask_for_id()
-  var seat = folder.take_seat(path, unicode.trim(name))
+  var seat = seats.take_seat(path, unicode.trim(name))
   io.write_stdout(greeting(seat))
 
   var scores = List<Int>()
@@ -78,7 +80,7 @@ fn confirm_saved() { io.write_stdout("\nYour scores are saved. Thank you!\n") }
 // the session could still be live. It tries often, since an outage may end just short of that.
 fn record_patiently(path: Path, edit seat: Seat, update: Update) {
   claim if succeeds {
-    any folder.record(_, seated, given) returned _ {
+    any seats.record(_, seated, given) returned _ {
       seated.plan == old seat.plan and seated.ticket == old seat.ticket and given == update
     }
   }
@@ -86,10 +88,10 @@ fn record_patiently(path: Path, edit seat: Seat, update: Update) {
   deadline = Clock.monotonic() + seat.plan.idle_limit
   var has_warned = false
   loop {
-    folder.record(path, edit seat, update) catch failure {
+    seats.record(path, edit seat, update) catch failure {
       reason: Text = match failure {
         io.Error(error) => "{error.reason}"
-        folder.Problem(problem) if problem is :no_study | :damaged_study => problem.message
+        Problem(problem) if problem is :no_study | :damaged_study => problem.message
         else => fail failure
       }
 

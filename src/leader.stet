@@ -6,7 +6,9 @@ import unicode
 import uuid
 import ./ballot
 import ./design
-import ./folder
+import ./folder/key_file
+import ./folder/place { open_study }
+import ./folder/study_file
 import ./plan { Ballot, IdleLimit, Plan, TopScore }
 import ./renaming
 import ./report
@@ -28,7 +30,7 @@ pub fn init(path: Path, names: Names, top_score: TopScore, idle_limit: IdleLimit
   codes = plan.draw_codes(names, edit rng)
   id = "{uuid.v4(Random.bytes(16))}"
   study = Study.new(Plan { id, products: names.size, top_score, idle_limit, codes })
-  folder.create(path, study, names)
+  study_file.create(path, study, names)
   orders = study.plan.order_count()
   io.write_stdout("Created {orders} serving orders. Aim for a multiple of {orders} tasters.\n")
 }
@@ -38,21 +40,21 @@ pub fn set_ballot(path: Path, typed: [Text]) {
 
   // The ballot that's set is one that was checked against this study's products.
   claim before Study.set_ballot(study, questions) {
-    any folder.read_names(_, named) returned names {
+    any key_file.read_names(_, named) returned names {
       named.plan == study.plan and ballot.parse(typed: typed, products: names) returned questions
     }
   }
 
-  place = folder.open_study(path)
-  saved = folder.set_ballot(place, study => {
-    ballot.parse(typed, study.plan.top_score, folder.read_names(place, study))
+  place = open_study(path)
+  saved = study_file.set_ballot(place, study => {
+    ballot.parse(typed, study.plan.top_score, key_file.read_names(place, study))
   })
 
   io.write_stdout(ballot_text(saved))
 }
 
 pub fn print_ballot(path: Path) {
-  io.write_stdout(ballot_text(folder.read_study(folder.open_study(path)).plan.ballot))
+  io.write_stdout(ballot_text(study_file.read_study(open_study(path)).plan.ballot))
 }
 
 fn ballot_text(present: Ballot?) -> Text {
@@ -62,18 +64,18 @@ fn ballot_text(present: Ballot?) -> Text {
 
 pub fn rename(path: Path, old_name: Str, new_name: Str) {
   // The orders, codes, questions, sessions and scores are all in the study, which isn't saved.
-  claim never uses folder.save
+  claim never uses study_file.save
 
   // It only succeeds once it has saved a key that has the new name in the old one's place.
   claim if succeeds {
-    last folder.load_key returned loaded and any folder.save_key(_, key) returned _ {
+    last key_file.load_key returned loaded and any key_file.save_key(_, key) returned _ {
       any at, name in loaded.products {
         spelling.reading(name) == spelling.reading(old_name) and key.products[at] == new_name
       }
     }
   }
 
-  was = folder.change_names(folder.open_study(path), (edit names, study_plan) => {
+  was = key_file.change_names(open_study(path), (edit names, study_plan) => {
     renaming.rename(edit names, study_plan, old_name, new_name)
   })
 
@@ -105,8 +107,8 @@ pub fn print_report(path: Path) {
 }
 
 fn read_with_names(path: Path) -> (Study, List<Text>) {
-  place = folder.open_study(path)
-  study = folder.read_study(place)
-  names = folder.read_names(place, study)
+  place = open_study(path)
+  study = study_file.read_study(place)
+  names = key_file.read_names(place, study)
   (study, names)
 }

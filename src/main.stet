@@ -5,7 +5,11 @@ import io
 import system
 import ./ballot { BadQuestion }
 import ./booth
-import ./folder
+import ./folder/key_file
+import ./folder/place { Place, Problem }
+import ./folder/session_locks
+import ./folder/study_file
+import ./folder/turns
 import ./leader
 import ./plan { IdleLimit, TopScore }
 import ./renaming { BadName, is_fair_change }
@@ -14,43 +18,43 @@ import ./study { TastingHasBegun, carries_on }
 // Whatever a command saves keeps the orders, codes and completed sessions of the study that it
 // loaded, revives no abandoned session, and changes no ballot under a live or completed one. Only a
 // folder that has no study gets a fresh one.
-claim before folder.save(_, now) {
-  (last folder.load_as_of returned was and carries_on(was, now))
-    or last folder.Place.has_study returned false
+claim before study_file.save(_, now) {
+  (last study_file.load_as_of returned was and carries_on(was, now))
+    or last Place.has_study returned false
 }
 
 // A study's key is only replaced by one that corrects a name in the key that was loaded.
-claim before folder.save_key(_, now) {
-  (last folder.load_key returned was
-      and last folder.load_as_of returned study
+claim before key_file.save_key(_, now) {
+  (last key_file.load_key returned was
+      and last study_file.load_as_of returned study
       and now.study_id == was.study_id
       and is_fair_change(was.products, now.products, study.plan))
-    or last folder.Place.has_study returned false
+    or last Place.has_study returned false
 }
 
 // Those are the only ways to change a study. The rest of these make or open the folder and the
 // locks.
 claim never uses files except [
   files.read,
-  folder.save,
-  folder.save_key,
-  folder.lock_to_write,
-  folder.lock_to_read,
-  folder.lock_session,
-  folder.is_running,
+  study_file.save,
+  key_file.save_key,
+  turns.lock_to_write,
+  turns.lock_to_read,
+  session_locks.lock_session,
+  session_locks.is_running,
   io.make_folders,
   io.Folder.open_to_edit,
 ]
 
 // Both are only saved in a turn to write.
-claim before folder.save inside folder.in_turn_to_write { folder.lock_to_write returned _ }
-claim before folder.save_key inside folder.in_turn_to_write { folder.lock_to_write returned _ }
+claim before study_file.save inside turns.in_turn_to_write { turns.lock_to_write returned _ }
+claim before key_file.save_key inside turns.in_turn_to_write { turns.lock_to_write returned _ }
 
 // A study is loaded as of the clock's time, which is read after any wait for the lock.
-claim before folder.load_as_of(_, now) { last Clock.now returned now }
+claim before study_file.load_as_of(_, now) { last Clock.now returned now }
 
-claim before Clock.now inside folder.in_turn_to_write, folder.in_turn_to_read {
-  folder.lock_to_write returned _ or folder.lock_to_read returned _
+claim before Clock.now inside turns.in_turn_to_write, turns.in_turn_to_read {
+  turns.lock_to_write returned _ or turns.lock_to_read returned _
 }
 
 // Gives tasters at independent booths balanced serving orders.
@@ -74,15 +78,15 @@ Settings is cli.Cli
 
 fn run(command: Command) -> u8 {
   match command {
-    :init(place, products, settings) =>
-      leader.init(place.path(), products, settings.scale, settings.idle)
-    :ballot(place, questions) if questions.is_empty() => leader.print_ballot(place.path())
-    :ballot(place, questions) => leader.set_ballot(place.path(), questions)
-    :rename(place, old_name, new_name) => leader.rename(place.path(), old_name, new_name)
-    :sheet(place) => leader.print_sheet(place.path())
-    :scores(place) => leader.print_scores(place.path())
-    :report(place) => leader.print_report(place.path())
-    :booth(place, taster) => return booth.run(place.path(), taster)
+    :init(folder, products, settings) =>
+      leader.init(folder.path(), products, settings.scale, settings.idle)
+    :ballot(folder, questions) if questions.is_empty() => leader.print_ballot(folder.path())
+    :ballot(folder, questions) => leader.set_ballot(folder.path(), questions)
+    :rename(folder, old_name, new_name) => leader.rename(folder.path(), old_name, new_name)
+    :sheet(folder) => leader.print_sheet(folder.path())
+    :scores(folder) => leader.print_scores(folder.path())
+    :report(folder) => leader.print_report(folder.path())
+    :booth(folder, taster) => return booth.run(folder.path(), taster)
   }
 
   0
@@ -100,7 +104,7 @@ fn main() -> u8 {
         report_failure("bad question \"{bad.typed}\": {bad.flaw.message}", code: 2)
       BadName(bad) => report_failure("bad name \"{bad.typed}\": {bad.flaw.message}", code: 2)
       TastingHasBegun(_) => report_failure("the tasting has begun")
-      folder.Problem(problem) => report_failure(problem.message)
+      Problem(problem) => report_failure(problem.message)
       io.Error(error) => report_failure(error.unquoted())
     }
   }

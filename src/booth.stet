@@ -5,6 +5,7 @@ import tasks
 import unicode
 import ./folder/key_file
 import ./folder/place { Problem }
+import ./folder/recovery
 import ./folder/seats { Seat }
 import ./plan { Ballot, Question, TopScore, fits_ballot }
 import ./spelling
@@ -46,13 +47,13 @@ pub fn run(path: Path, taster: TasterId?) -> u8 {
 fn serve(path: Path, taster: TasterId?) {
   // A taster is only told that their scores are saved once a full set of them has been.
   claim before confirm_saved {
-    any record_patiently(_, seat, update) returned _ {
+    any record_patiently(seat, update) returned _ {
       update is :finished(scores) and scores.size == seat.plan.score_count()
     }
   }
 
   // With a ballot, scores are only sent to the study straight after a y.
-  claim before record_patiently(_, seat, update) {
+  claim before record_patiently(seat, update) {
     seat.plan.ballot is none
       or update is :still_here
       or (last ask returned answer and answer is "y" | "Y")
@@ -66,11 +67,11 @@ fn serve(path: Path, taster: TasterId?) {
   for position in 0..seat.ticket.codes.size {
     invariant scores.size == position * seat.plan.question_count()
 
-    scores.append(score_sample(path, edit seat, position))
-    if position + 1 < seat.ticket.codes.size { record_patiently(path, edit seat, :still_here) }
+    scores.append(score_sample(edit seat, position))
+    if position + 1 < seat.ticket.codes.size { record_patiently(edit seat, :still_here) }
   }
 
-  record_patiently(path, edit seat, :finished(scores))
+  record_patiently(edit seat, :finished(scores))
   confirm_saved()
 }
 
@@ -78,9 +79,9 @@ fn confirm_saved() { io.write_stdout("\nYour scores are saved. Thank you!\n") }
 
 // A failing disk or an outage shouldn't cost a taster their sitting, so this tries for as long as
 // the session could still be live. It tries often, since an outage may end just short of that.
-fn record_patiently(path: Path, edit seat: Seat, update: Update) {
+fn record_patiently(edit seat: Seat, update: Update) {
   claim if succeeds {
-    any seats.record(_, seated, given) returned _ {
+    any recovery.record(seated, given) returned _ {
       seated.plan == old seat.plan and seated.ticket == old seat.ticket and given == update
     }
   }
@@ -88,7 +89,7 @@ fn record_patiently(path: Path, edit seat: Seat, update: Update) {
   deadline = Clock.monotonic() + seat.plan.idle_limit
   var has_warned = false
   loop {
-    seats.record(path, edit seat, update) catch failure {
+    recovery.record(edit seat, update) catch failure {
       reason: Text = match failure {
         io.Error(error) => "{error.reason}"
         Problem(problem) if problem is :no_study | :damaged_study => problem.message
@@ -148,7 +149,7 @@ fn may_be_stray(typed: Str) -> Bool {
 }
 
 // Returns the scores that the taster keeps for this sample.
-fn score_sample(path: Path, edit seat: Seat, position: Size) -> List<Int> {
+fn score_sample(edit seat: Seat, position: Size) -> List<Int> {
   claim if succeeds { result.size == seat.plan.question_count() }
 
   codes = seat.ticket.codes
@@ -157,7 +158,7 @@ fn score_sample(path: Path, edit seat: Seat, position: Size) -> List<Int> {
     else return [before_idle(seat, () => ask_for_only_score(heading, seat.plan.top_score))]
 
   io.write_stdout("{heading}.\n")
-  fill_in(path, edit seat, ballot)
+  fill_in(edit seat, ballot)
 }
 
 fn ask_for_only_score(heading: Str, top: TopScore) -> Int {
@@ -172,7 +173,7 @@ fn ask_for_only_score(heading: Str, top: TopScore) -> Int {
 // The answers that restart the idle limit.
 type Progress = scored(Int) | kept
 
-fn fill_in(path: Path, edit seat: Seat, ballot: Ballot) -> List<Int> {
+fn fill_in(edit seat: Seat, ballot: Ballot) -> List<Int> {
   // These are the scores that the taster agreed to keep.
   claim if succeeds { last ask_to_keep(shown) returned true and shown == result }
   claim if succeeds { fits_ballot(result, ballot) }
@@ -186,7 +187,7 @@ fn fill_in(path: Path, edit seat: Seat, ballot: Ballot) -> List<Int> {
       :kept => return draft
     }
 
-    record_patiently(path, edit seat, :still_here)
+    record_patiently(edit seat, :still_here)
   }
 }
 

@@ -7,7 +7,12 @@ import ./session_locks { is_running, lock_session }
 import ./study_file
 
 // A booth's place in the study. Dropping it abandons the session, unless that's been completed.
-pub type Seat { pub readonly plan: Plan, pub readonly ticket: Ticket, lock: io.File }
+pub type Seat {
+  pub readonly plan: Plan,
+  pub readonly ticket: Ticket,
+  internal readonly path: Path,
+  lock: io.File,
+}
   claim @ticket.codes.size == @plan.products
 
 pub fn take_seat(path: Path, name: Str) -> Seat {
@@ -29,40 +34,12 @@ pub fn take_seat(path: Path, name: Str) -> Seat {
     ticket = study.arrive(name, study.draw_session(), now)
 
     // This is locked before the session is saved, so that nobody finds it live and unlocked.
-    Seat { plan: study.plan, ticket, lock: lock_session(place, ticket.session) }
+    Seat { plan: study.plan, ticket, path, lock: lock_session(place, ticket.session) }
   })
 }
 
-pub fn record(path: Path, edit seat: Seat, update: Update) {
-  claim seat.plan == old seat.plan and seat.ticket == old seat.ticket
-
-  // A finished session's scores are saved as this taster's, in the study that they sat down to.
-  claim if succeeds and update is :finished(scores) {
-    any study_file.save(_, saved) returned _ {
-      saved.plan == seat.plan and saved.tasters.get(seat.ticket.key)?.state == :completed(scores)
-    }
-  }
-
-  // They count for the codes that this booth showed, whatever has become of the files since.
-  claim before study_file.save(_, saved) {
-    saved.tasters.get(old seat.ticket.key) is some(taster)
-      and saved.plan.codes[taster.order] == old seat.ticket.codes
-  }
-
-  place = open_study(path)
-  save_update(place, seat, update) catch Refusal.session_ended {
-    // If the folder has come back as a copy, it may only be that nobody holds the session's file,
-    // or that it has yet to be copied.
-    if is_running(place, seat.ticket.session) { fail Refusal.session_ended }
-    seat.lock = lock_session(place, seat.ticket.session)
-    save_update(place, seat, update)
-  }
-
-  // The folder may have been given up for a copy meanwhile, and that wouldn't have this update.
-  if not place.is_current() { fail Problem.no_study }
-}
-
-fn save_update(place: Place, seat: Seat, update: Update) {
+// Booths call this through the recovery module, which allows for a folder that's been copied.
+internal fn record(place: Place, seat: Seat, update: Update) {
   study_file.change(place, (edit study, now) => {
     if study.plan != Plan { ..seat.plan, ballot: study.plan.ballot } { fail Problem.replaced_study }
 
@@ -72,4 +49,12 @@ fn save_update(place: Place, seat: Seat, update: Update) {
     // allow(slow-guard): a session has a handful of scores, and the save costs far more.
     study.record(seat.ticket, update, now)
   })
+}
+
+// Locks the session's file in this folder, and makes the file if it's missing. Returns false if it
+// was locked already.
+internal fn Seat.take_lock_back(edit self, place: Place) -> Bool {
+  if is_running(place, @ticket.session) { return false }
+  @lock = lock_session(place, @ticket.session)
+  true
 }

@@ -4,7 +4,8 @@ import cli
 import io
 import system
 import ./ballot { BadQuestion }
-import ./booth
+import ./booth/id_prompt { TasterId }
+import ./booth/session
 import ./folder/key_file
 import ./folder/place { Place, Problem }
 import ./folder/session_locks
@@ -64,7 +65,7 @@ type Command =
   | ballot(folder: cli.File, questions: List<Text>)
   | rename(folder: cli.File, old: Text, new: Text)  // correct a product's name
   | sheet(folder: cli.File)  // print each order's codes and products, for the kitchen
-  | booth(folder: cli.File, taster: booth.TasterId?)  // run one taster's session
+  | booth(folder: cli.File, taster: TasterId?)  // run one taster's session
   | report(folder: cli.File)  // print the mean scores, and any imbalance that remains
   | scores(folder: cli.File)  // print the completed sessions' scores as CSV
 
@@ -86,7 +87,7 @@ fn run(command: Command) -> u8 {
     :sheet(folder) => leader.print_sheet(folder.path())
     :scores(folder) => leader.print_scores(folder.path())
     :report(folder) => leader.print_report(folder.path())
-    :booth(folder, taster) => return booth.run(folder.path(), taster)
+    :booth(folder, taster) => return session.run(folder.path(), taster)
   }
 
   0
